@@ -1,0 +1,67 @@
+// Everything that a person chooses. The rest of the carton is worked out from this.
+import ./geometry { mm }
+
+pub const shortest_side = 10 * mm
+pub const longest_side = 400 * mm
+pub const thinnest_board = 200
+pub const thickest_board = 2 * mm
+pub const most_clearance = 5 * mm
+
+pub type Side = Int where shortest_side <= it <= longest_side
+pub type Thickness = Int where thinnest_board <= it <= thickest_board
+pub type Clearance = Int where 0 <= it <= most_clearance
+
+pub table Board | title: Str   | thickness: Thickness {
+  white         | "White card" | 350
+  kraft         | "Kraft"      | 500
+  sage          | "Heavy card" | 700
+  flute         | "E-flute"    | 1500
+}
+
+pub table Top | title: Str {
+  tuck        | "Tuck lid"
+  sealed      | "Glued shut"
+  open        | "Open"
+}
+
+pub table Bottom | title: Str {
+  reverse_tuck   | "Reverse tuck"
+  straight_tuck  | "Straight tuck"
+  snap_lock      | "Snap lock"
+  sealed         | "Glued shut"
+  open           | "Open"
+}
+
+// The walls are in their order on the sheet, from left to right.
+pub table Wall | title: Str {
+  back         | "Back"
+  left         | "Left side"
+  front        | "Front"
+  right        | "Right side"
+}
+
+pub data Design {
+  // These three measure the product, and not the carton.
+  width: Side = 62 * mm,
+  depth: Side = 30 * mm,
+  height: Side = 88 * mm,
+  // The free space on each of the product's six sides.
+  clearance: Clearance = 1 * mm,
+  board: Board = :kraft,
+  thickness: Thickness = 500,
+  top: Top = :tuck,
+  bottom: Bottom = :reverse_tuck,
+  has_hang_tab: Bool = false,
+  wants_thumb_notch: Bool = true,
+}
+
+pub fn Wall.is_side(self) -> Bool { self is :left | :right }
+
+pub fn Wall.opposite(self) -> Wall {
+  match self {
+    :back => :front
+    :front => :back
+    :left => :right
+    :right => :left
+  }
+}

@@ -1,0 +1,103 @@
+// Points and rectangles on the flat sheet, seen from its printed side, with y pointing up.
+
+// Lengths are whole micrometers, so that edges which should meet do so exactly.
+pub type Microns = Int
+
+pub const mm = 1000
+
+pub data Point { x: Microns, y: Microns }
+pub data Segment { from: Point, to: Point }
+pub data Rect { left: Microns, bottom: Microns, right: Microns, top: Microns }
+
+pub table Direction | x: Int | y: Int {
+  up                | 0      | 1
+  down              | 0      | -1
+  left              | -1     | 0
+  right             | 1      | 0
+}
+
+pub fn to_mm(length: Microns) -> F64 { F64(length) / F64(mm) }
+
+pub fn Rect.around(center: Point, width: Microns, height: Microns) -> Rect {
+  (left, bottom) = (center.x - width / 2, center.y - height / 2)
+  Rect { left, bottom, right: left + width, top: bottom + height }
+}
+
+pub fn Rect.width(self) -> Microns { @right - @left }
+pub fn Rect.height(self) -> Microns { @top - @bottom }
+pub fn Rect.has_area(self) -> Bool { @left < @right and @bottom < @top }
+
+pub fn Rect.center(self) -> Point {
+  Point { x: @left + @width() / 2, y: @bottom + @height() / 2 }
+}
+
+// The corners go counterclockwise from the top left, so the top edge is the one that closes them.
+pub fn Rect.corners(self) -> List<Point> {
+  [
+    Point { x: @left, y: @top },
+    Point { x: @left, y: @bottom },
+    Point { x: @right, y: @bottom },
+    Point { x: @right, y: @top },
+  ]
+}
+
+pub fn Rect.grown(self, margin: Microns) -> Rect {
+  Rect {
+    left: @left - margin,
+    bottom: @bottom - margin,
+    right: @right + margin,
+    top: @top + margin,
+  }
+}
+
+pub fn Rect.holds(self, point: Point) -> Bool {
+  @left <= point.x <= @right and @bottom <= point.y <= @top
+}
+
+pub fn Rect.contains(self, inner: Rect) -> Bool {
+  @left <= inner.left and inner.right <= @right and @bottom <= inner.bottom and inner.top <= @top
+}
+
+// Rectangles that only touch don't overlap.
+pub fn Rect.overlaps(self, other: Rect) -> Bool {
+  @left < other.right and other.left < @right and @bottom < other.top and other.bottom < @top
+}
+
+// For two rectangles that touch along an edge, this is the line that they share.
+pub fn Rect.intersection(self, other: Rect) -> Rect {
+  Rect {
+    left: max(@left, other.left),
+    bottom: max(@bottom, other.bottom),
+    right: min(@right, other.right),
+    top: min(@top, other.top),
+  }
+}
+
+pub fn Rect.union(self, other: Rect) -> Rect {
+  Rect {
+    left: min(@left, other.left),
+    bottom: min(@bottom, other.bottom),
+    right: max(@right, other.right),
+    top: max(@top, other.top),
+  }
+}
+
+// Whether this has a length but no thickness, as a crease does.
+pub fn Rect.is_line(self) -> Bool {
+  (@left == @right and @bottom < @top) or (@bottom == @top and @left < @right)
+}
+
+pub fn Rect.diagonal(self) -> Segment {
+  Segment { from: Point { x: @left, y: @bottom }, to: Point { x: @right, y: @top } }
+}
+
+pub fn Rect.between(a: Point, b: Point) -> Rect {
+  Rect { left: min(a.x, b.x), bottom: min(a.y, b.y), right: max(a.x, b.x), top: max(a.y, b.y) }
+}
+
+// The pattern's claims rest on `overlaps`, so this says what it means in terms of points.
+pub proof fn overlap_is_never_missed(a: Rect, b: Rect, point: Point) {
+  claim if a.left < point.x < a.right and a.bottom < point.y < a.top and b.holds(point) {
+    a.overlaps(b) and b.overlaps(a)
+  }
+}
