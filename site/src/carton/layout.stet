@@ -1,0 +1,203 @@
+// Where each panel goes on the sheet. All of the allowances for thickness are made here.
+//
+// Board bends around the middle of its thickness, so a crease lies half a thickness beyond the
+// space that it has to enclose. The back wall starts at x = 0, and the inside floor is at y = 0.
+import ./design { Design, Wall }
+import ./geometry { Microns, Rect, mm }
+import ./parts { End, Flap, Part, flap_at, has_tab_at, lid_wall, tucks_behind }
+
+// How far a hang tab stands above the closed lid.
+pub const tab_height = 26 * mm
+
+// The play that lets one panel slide past another.
+const slack = 200
+
+fn half_thickness(design: Design) -> Microns { (design.thickness + 1) / 2 }
+
+// The board that lies against the inside of a wall at one end: a tuck, a tab's liner, or both.
+fn lining_at(design: Design, end: End, wall: Wall) -> Microns {
+  tuck = if tucks_behind(design, end, wall) { design.thickness } else { 0 }
+  liner = if has_tab_at(design, end, wall) { design.thickness } else { 0 }
+  tuck + liner
+}
+
+fn lining(design: Design, wall: Wall) -> Microns {
+  max(lining_at(design, :top, wall), lining_at(design, :bottom, wall))
+}
+
+// The front's width from crease to crease, with half of each side wall and all of the seam.
+pub fn front_span(design: Design) -> Microns {
+  design.width + 2 * design.clearance + 2 * design.thickness
+}
+
+// A side's width from crease to crease, with half of the front and the back, and their linings.
+pub fn side_span(design: Design) -> Microns {
+  linings = lining(design, :front) + lining(design, :back)
+  design.depth + 2 * design.clearance + design.thickness + linings
+}
+
+pub fn inside_height(design: Design) -> Microns { design.height + 2 * design.clearance }
+
+// How far the product's front is behind the middle of the front wall's board.
+pub fn product_setback(design: Design) -> Microns {
+  half_thickness(design) + lining(design, :front) + design.clearance
+}
+
+// How far a wall goes past the floor or the ceiling. It rises by one thickness for each flap that
+// its own flap has to fold over.
+fn rim(design: Design, end: End, wall: Wall) -> Microns {
+  if flap_at(design, end, wall) is some(flap) {
+    return flap.layer * design.thickness + half_thickness(design)
+  }
+
+  if lining_at(design, end, wall) > 0 { 2 * design.thickness } else { 0 }
+}
+
+// The part of a wall that encloses the product, which leaves out a hang tab.
+pub fn face(design: Design, wall: Wall) -> Rect {
+  (front, side) = (front_span(design), side_span(design))
+  (left, right) = match wall {
+    :back => (0, front)
+    :left => (front, front + side)
+    :front => (front + side, 2 * front + side)
+    // The last wall stops at the inside of the back, so that its cut edge can't snag.
+    :right => (2 * front + side, 2 * front + 2 * side - half_thickness(design))
+  }
+
+  top = inside_height(design) + rim(design, :top, wall)
+  Rect { left, bottom: -rim(design, :bottom, wall), right, top }
+}
+
+// The rectangle that a part is cut from.
+pub fn bounds(design: Design, part: Part) -> Rect {
+  match part {
+    :wall(wall) => wall_bounds(design, wall)
+    :seam => Rect { left: -seam_width(design), bottom: 0, right: 0, top: inside_height(design) }
+    :flap(end, wall) => flap_bounds(design, end, wall)
+    :tuck(end) => tuck_bounds(design, end)
+    :tab_liner => liner_bounds(design)
+  }
+}
+
+pub fn seam_width(design: Design) -> Microns { (design.depth * 2 / 5).clamp(7 * mm, 15 * mm) }
+
+fn wall_bounds(design: Design, wall: Wall) -> Rect {
+  rect = face(design, wall)
+  if has_tab_at(design, :top, wall) { Rect { ..rect, top: rect.top + tab_height } } else { rect }
+}
+
+fn flap_bounds(design: Design, end: End, wall: Wall) -> Rect {
+  flap = flap_at(design, end, wall) else panic("this design has no such flap")
+  rect = beyond(face(design, wall), end, flap_reach(design, end, wall, flap))
+  match flap {
+    :lid | :inner_seal | :outer_seal | :single_seal | :lock_tongue => rect
+    :lock_slot => narrowed(rect, half_thickness(design) + slack)
+    :dust | :glued_dust | :lock_side => between_front_and_back(design, end, wall, rect)
+  }
+}
+
+// Trims a side's flap so that it drops between the front and the back, and whatever lines them.
+fn between_front_and_back(design: Design, end: End, wall: Wall, rect: Rect) -> Rect {
+  at_back = half_thickness(design) + lining_at(design, end, :back) + slack
+  at_front = half_thickness(design) + lining_at(design, end, :front) + slack
+  (left, right) = if wall == :left { (at_back, at_front) } else { (at_front, at_back) }
+  Rect { ..rect, left: rect.left + left, right: rect.right - right }
+}
+
+fn flap_reach(design: Design, end: End, wall: Wall, flap: Flap) -> Microns {
+  across = side_span(design)
+  match flap {
+    :dust => min(design.width * 9 / 20, design.depth * 2 / 3)
+    :glued_dust => design.width * 9 / 20
+    :lid => across - lining_at(design, end, wall.opposite())
+    :inner_seal => across - design.thickness
+    :outer_seal => across
+    :single_seal => across - 2 * design.thickness
+    :lock_slot | :lock_tongue => across / 2 + lock_tip(design)
+    :lock_side => lock_shoulder(design) + lock_tip(design)
+  }
+}
+
+// A snap lock's flaps all meet on the middle line of the floor, this far from each side wall.
+pub fn lock_shoulder(design: Design) -> Microns { min(design.depth / 2, design.width / 4) }
+
+// How far a snap lock's flaps go on past that point, to catch behind each other.
+pub fn lock_tip(design: Design) -> Microns {
+  min(design.depth / 4, design.width / 5).clamp(0, 20 * mm)
+}
+
+fn tuck_bounds(design: Design, end: End) -> Rect {
+  lid = flap_bounds(design, end, lid_wall(design, end))
+  reach = min((design.depth / 2).clamp(9 * mm, 22 * mm), design.height * 9 / 20)
+  between_sides(design, beyond(lid, end, reach))
+}
+
+// The liner goes on down inside the carton, so that the tab doesn't bend at its foot.
+fn liner_bounds(design: Design) -> Rect {
+  reach = tab_height + 2 * design.thickness + min(10 * mm, design.height / 4)
+  between_sides(design, beyond(wall_bounds(design, :back), :top, reach))
+}
+
+// Trims a panel so that it slides in between the side walls, and past the seam.
+fn between_sides(design: Design, rect: Rect) -> Rect {
+  narrowed(rect, half_thickness(design) + design.thickness + slack)
+}
+
+fn beyond(rect: Rect, end: End, reach: Microns) -> Rect {
+  match end {
+    :top => Rect { ..rect, bottom: rect.top, top: rect.top + reach }
+    :bottom => Rect { ..rect, bottom: rect.bottom - reach, top: rect.bottom }
+  }
+}
+
+fn narrowed(rect: Rect, inset: Microns) -> Rect {
+  Rect { ..rect, left: rect.left + inset, right: rect.right - inset }
+}
+
+// The closed carton's width, depth and height, without any hang tab.
+pub fn outside_size(design: Design) -> [Microns; 3] {
+  ends = End.all.sum(end => end_thickness(design, end))
+  [
+    front_span(design) + design.thickness,
+    side_span(design) + design.thickness,
+    inside_height(design) + ends,
+  ]
+}
+
+fn end_thickness(design: Design, end: End) -> Microns {
+  outermost = Wall.all.filter_map(wall => flap_at(design, end, wall)?.layer).max() else return 0
+  (outermost + 1) * design.thickness
+}
+
+// Between the walls there's room for the product and its clearance, once the seam, the tucks and
+// a tab's liner have taken theirs.
+pub proof fn the_product_has_room(design: Design, end: End, other_end: End) {
+  spec board = design.thickness
+  spec in_front = if tucks_behind(design, end, :front) { board } else { 0 }
+  spec at_back = if tucks_behind(design, other_end, :back) { board } else { 0 }
+  spec liner = if design.has_hang_tab and other_end == :top { board } else { 0 }
+  spec free_depth = bounds(design, :wall(:left)).width() - board - in_front - at_back - liner
+  claim free_depth >= design.depth + 2 * design.clearance
+  claim bounds(design, :wall(:front)).width() - 2 * board == design.width + 2 * design.clearance
+  claim bounds(design, :wall(:back)).width() == bounds(design, :wall(:front)).width()
+}
+
+// The flaps of two walls that meet are creased at least a thickness apart, so one can lie on the
+// other. Every flap is creased at least half a thickness clear of the product's space.
+pub proof fn flaps_have_room(design: Design, side: Wall, other: Wall) {
+  require side.is_side() and not other.is_side()
+
+  spec a = face(design, side)
+  spec b = face(design, other)
+  claim if flap_at(design, :top, other) is not none { b.top - a.top >= design.thickness }
+  claim if flap_at(design, :bottom, other) is not none {
+    (b.bottom - a.bottom).abs() >= design.thickness
+  }
+
+  claim every wall: Wall {
+    above = face(design, wall).top - design.height - 2 * design.clearance
+    below = -face(design, wall).bottom
+    (flap_at(design, :top, wall) is none or 2 * above >= design.thickness)
+      and (flap_at(design, :bottom, wall) is none or 2 * below >= design.thickness)
+  }
+}

@@ -1,0 +1,30 @@
+// With 1 mm of clearance, the product needs a space of 62 × 32 × 92 mm.
+const sample = Design { width: 60 * mm, depth: 30 * mm, height: 90 * mm, thickness: 1 * mm }
+
+fn rect(left: Int, bottom: Int, right: Int, top: Int) -> Rect { Rect { left, bottom, right, top } }
+
+test "a reverse tuck carton has the sizes that were worked out by hand" {
+  // The front gains two half walls and the seam. A side gains two half walls and two tucks.
+  expect bounds(sample, :wall(:back)) == rect(0, -2000, 64_000, 93_500)
+  expect bounds(sample, :wall(:left)) == rect(64_000, -500, 99_000, 92_500)
+  expect bounds(sample, :wall(:front)) == rect(99_000, -1500, 163_000, 94_000)
+  expect bounds(sample, :wall(:right)) == rect(163_000, -500, 197_500, 92_500)
+  expect bounds(sample, :seam) == rect(-12_000, 0, 0, 92_000)
+
+  // The lid is a thickness short of the front, so that its tuck goes in behind that.
+  expect bounds(sample, :flap(:top, :back)) == rect(0, 93_500, 64_000, 127_500)
+  expect bounds(sample, :tuck(:top)) == rect(1700, 127_500, 62_300, 142_500)
+  expect bounds(sample, :flap(:top, :left)) == rect(64_700, 92_500, 97_300, 112_500)
+  expect outside_size(sample) == [65_000, 36_000, 96_000]
+}
+
+test "a side is only widened for the board that lies inside it" {
+  expect side_span(Design { ..sample, top: :open, bottom: :open }) == 33_000
+  expect side_span(Design { ..sample, bottom: :straight_tuck }) == 34_000
+  expect side_span(Design { ..sample, has_hang_tab: true }) == 36_000
+}
+
+test "each closure adds its layers to the height" {
+  expect outside_size(Design { ..sample, top: :open, bottom: :open })[2] == 92_000
+  expect outside_size(Design { ..sample, top: :sealed, bottom: :snap_lock })[2] == 99_000
+}
