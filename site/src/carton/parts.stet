@@ -1,9 +1,10 @@
 // Which panels a design has, and which panel each one folds from.
 import ./design { Design, Wall }
+import ./geometry { Direction }
 
-pub table End | title: Str {
-  top         | "Top"
-  bottom      | "Bottom"
+pub table End | title: Str | outward: Direction {
+  top         | "Top"      | :up
+  bottom      | "Bottom"   | :down
 }
 
 // A hang tab is the back wall made taller. Its liner folds down behind it, to double it.

@@ -1,0 +1,58 @@
+// Curves, as short straight steps. Each is drawn once in a unit square, and stretched to fit.
+import math { pi, tau }
+import ./geometry { Point, Rect }
+
+const whole = 100_000
+
+type Share = Int where 0 <= it <= whole
+pub data UnitPoint { across: Share, up: Share }
+
+fn unit_point(x: F64, y: F64) -> UnitPoint { UnitPoint { across: share(x), up: share(y) } }
+fn share(fraction: F64) -> Share { (fraction * F64(whole)).round().to_int_clamped(0, whole) }
+
+fn angles(from: F64, to: F64, steps: Size) -> List<F64> {
+  List.filled_by(steps + 1, i => from + (to - from) * F64(i) / F64(steps))
+}
+
+// The quarters of a circle, counterclockwise. Each fills the whole square.
+pub const top_right = angles(0.0, pi / 2.0, 10).map(a => unit_point(a.cos(), a.sin()))
+pub const top_left = turned(top_right)
+pub const bottom_left = turned(top_left)
+pub const bottom_right = turned(bottom_left)
+
+fn turned(curve: [UnitPoint]) -> List<UnitPoint> {
+  curve.map(point => UnitPoint { across: whole - point.up, up: point.across })
+}
+
+pub const circle =
+  angles(0.0, tau, 72)[1..].map(a => { unit_point((1.0 + a.cos()) / 2.0, (1.0 + a.sin()) / 2.0) })
+
+// The lower half of a circle, from right to left.
+pub const scoop = angles(0.0, pi, 20).map(a => unit_point((1.0 + a.cos()) / 2.0, 1.0 - a.sin()))
+
+// The slot that shops' pegs take. It's 32 by 10 mm, with a peak in the middle.
+pub const euro_slot = slot_arc(29.0, 3.0, 3.0, -pi / 2.0)
+  + slot_arc(16.0, 6.0, 4.0, 0.0)
+  + slot_arc(3.0, 3.0, 3.0, pi / 2.0)
+
+fn slot_arc(x: F64, y: F64, radius: F64, start: F64) -> List<UnitPoint> {
+  angles(start, start + pi, 10).map(a => {
+    unit_point((x + radius * a.cos()) / 32.0, (y + radius * a.sin()) / 10.0)
+  })
+}
+
+pub fn fit(curve: [UnitPoint], rect: Rect) -> List<Point> {
+  require rect.has_area()
+  claim every point in result { rect.holds(point) }
+
+  curve.map(point => Point {
+    x: rect.left + part_of(rect.width(), point.across),
+    y: rect.bottom + part_of(rect.height(), point.up),
+  })
+}
+
+fn part_of(length: Int, fraction: Share) -> Int {
+  claim if length >= 0 { 0 <= result <= length }
+
+  length * fraction / whole
+}

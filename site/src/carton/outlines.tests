@@ -1,0 +1,39 @@
+const sample = Design { width: 60 * mm, depth: 30 * mm, height: 90 * mm, thickness: 1 * mm }
+
+fn width_of(points: [Point]) -> Microns {
+  xs = points.map(point => point.x)
+  (xs.max() else 0) - (xs.min() else 0)
+}
+
+test "the seam tapers away from its crease" {
+  expect outline(sample, :seam) == [at(0, 0), at(0, 92_000), at(-12_000, 89_000), at(-12_000, 3000)]
+}
+
+test "a snap lock's tongue is as wide as its slot, and they meet in the middle" (
+  any_design: Design,
+) {
+  design = Design { ..any_design, bottom: :snap_lock }
+  slot = outline(design, :flap(:bottom, :back))
+  tongue = outline(design, :flap(:bottom, :front))
+  expect slot[4].x - slot[5].x == tongue[2].x - tongue[5].x
+  expect (slot[0].y - slot[4].y) + (tongue[0].y - tongue[2].y) == layout.side_span(design) / 2 * 2
+}
+
+test "the tuck covers the thumb notch from behind" (design: Design) {
+  notch = thumb_notch(design, :front) else return
+  expect notch.height() < layout.bounds(design, :tuck(:top)).height()
+}
+
+test "only a lid that tucks in at the front gets a thumb notch" {
+  expect thumb_notch(sample, :front)?.width() == 18 * mm
+  expect thumb_notch(sample, :back) is none
+  expect thumb_notch(Design { ..sample, wants_thumb_notch: false }, :front) is none
+  expect thumb_notch(Design { ..sample, top: :sealed }, :front) is none
+  expect thumb_notch(Design { ..sample, has_hang_tab: true }, :front) is none
+}
+
+test "a narrow tab gets a round hole in place of the euro slot" {
+  hung = Design { ..sample, has_hang_tab: true }
+  expect width_of(hang_hole(hung)) == 32 * mm
+  expect width_of(hang_hole(Design { ..hung, width: 41 * mm })) == 6 * mm
+}
