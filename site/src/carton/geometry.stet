@@ -95,6 +95,18 @@ pub fn Rect.between(a: Point, b: Point) -> Rect {
   Rect { left: min(a.x, b.x), bottom: min(a.y, b.y), right: max(a.x, b.x), top: max(a.y, b.y) }
 }
 
+// Whether one straight edge of a closed outline runs along all of a line.
+pub spec fn has_edge_along(outline: [Point], line: Rect) -> Bool {
+  last = outline.last() else return false
+  covers(last, outline[0], line)
+    or any i in 1..outline.size { covers(outline[i - 1], outline[i], line) }
+}
+
+spec fn covers(from: Point, to: Point, line: Rect) -> Bool {
+  edge = Rect.between(from, to)
+  edge.is_line() and line.is_line() and edge.contains(line)
+}
+
 // The pattern's claims rest on `overlaps`, so this says what it means in terms of points.
 pub proof fn overlap_is_never_missed(a: Rect, b: Rect, point: Point) {
   claim if a.left < point.x < a.right and a.bottom < point.y < a.top and b.holds(point) {

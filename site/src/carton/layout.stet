@@ -4,7 +4,7 @@
 // space that it has to enclose. The back wall starts at x = 0, and the inside floor is at y = 0.
 import ./design { Design, Wall }
 import ./geometry { Microns, Rect, mm }
-import ./parts { End, Flap, Part, flap_at, has_tab_at, lid_wall, tucks_behind }
+import ./parts { End, Flap, Part, flap_at, has_part, has_tab_at, lid_wall, parent_of, tucks_behind }
 
 // How far a hang tab stands above the closed lid.
 pub const tab_height = 26 * mm
@@ -77,6 +77,10 @@ pub fn bounds(design: Design, part: Part) -> Rect {
     :tuck(end) => tuck_bounds(design, end)
     :tab_liner => liner_bounds(design)
   }
+}
+
+pub fn shared_edge(design: Design, a: Part, b: Part) -> Rect {
+  bounds(design, a).intersection(bounds(design, b))
 }
 
 pub fn seam_width(design: Design) -> Microns { (design.depth * 2 / 5).clamp(7 * mm, 15 * mm) }
@@ -199,5 +203,13 @@ pub proof fn flaps_have_room(design: Design, side: Wall, other: Wall) {
     below = -face(design, wall).bottom
     (flap_at(design, :top, wall) is none or 2 * above >= design.thickness)
       and (flap_at(design, :bottom, wall) is none or 2 * below >= design.thickness)
+  }
+}
+
+pub proof fn parts_keep_apart(design: Design, part: Part, other: Part) {
+  require has_part(design, part) and has_part(design, other)
+  claim part == other or not bounds(design, part).overlaps(bounds(design, other))
+  claim if parent_of(design, part) is some(parent) and other != part and other != parent {
+    not bounds(design, other).intersection(shared_edge(design, part, parent)).is_line()
   }
 }

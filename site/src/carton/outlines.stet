@@ -1,13 +1,14 @@
 // The shape that each part is cut to, inside the rectangle that the layout gives it.
 import ./curves
 import ./design { Design, Wall }
-import ./geometry { Direction, Microns, Point, Rect, mm }
+import ./geometry { Direction, Microns, Point, Rect, has_edge_along, mm }
 import ./layout
-import ./parts { End, Part, flap_at, has_part, tucks_behind }
+import ./parts { End, Part, flap_at, has_part, parent_of, tucks_behind }
 
 pub fn outline(design: Design, part: Part) -> List<Point> {
   require has_part(design, part)
   claim every point in result { layout.bounds(design, part).holds(point) }
+  claim follows_creases(design, part, result)
 
   rect = layout.bounds(design, part)
   (width, height) = (rect.width(), rect.height())
@@ -17,6 +18,17 @@ pub fn outline(design: Design, part: Part) -> List<Point> {
     :flap(end, wall) => attach(rect, end.outward, flap_profile(design, end, wall, width, height))
     :tuck(end) => attach(rect, end.outward, rounded(width, height, min(height * 2, width) / 3))
     :tab_liner => attach(rect, :up, rounded(width, height, 2 * mm))
+  }
+}
+
+// An outline has an edge along its own crease, and along that of each part that folds from it.
+pub spec fn follows_creases(design: Design, part: Part, points: [Point]) -> Bool {
+  every child: Part {
+    if has_part(design, child)
+        and parent_of(design, child) is some(parent)
+        and (part == child or part == parent) {
+      has_edge_along(points, layout.shared_edge(design, child, parent))
+    }
   }
 }
 

@@ -32,6 +32,33 @@ pub const all_parts: List<Part> = [
   :tuck(:top), :tuck(:bottom), :tab_liner,
 ]
 
+// Where a part is in `all_parts`.
+pub spec fn position(part: Part) -> Int {
+  match part {
+    :wall(wall) => wall_position(wall)
+    :seam => 4
+    :flap(:top, wall) => 5 + wall_position(wall)
+    :flap(:bottom, wall) => 9 + wall_position(wall)
+    :tuck(:top) => 13
+    :tuck(:bottom) => 14
+    :tab_liner => 15
+  }
+}
+
+spec fn wall_position(wall: Wall) -> Int {
+  match wall {
+    :front => 0
+    :left => 1
+    :right => 2
+    :back => 3
+  }
+}
+
+pub proof fn position_is_index(index: Int) {
+  require 0 <= index < all_parts.size
+  claim every part: Part { (position(part) == index) == (part == all_parts[index]) }
+}
+
 pub fn has_tuck(design: Design, end: End) -> Bool {
   match end {
     :top => design.top == :tuck
