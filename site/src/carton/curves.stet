@@ -30,6 +30,14 @@ pub const circle =
 // The lower half of a circle, from right to left.
 pub const scoop = angles(0.0, pi, 20).map(a => unit_point((1.0 + a.cos()) / 2.0, 1.0 - a.sin()))
 
+// A heart is two round lobes, each with a straight line down to the tip.
+pub const heart =
+  lobe(0.73, -0.75, 2.59) + lobe(0.27, pi - 2.59, pi + 0.75)[1..] + [unit_point(0.5, 0.0)]
+
+fn lobe(x: F64, from: F64, to: F64) -> List<UnitPoint> {
+  angles(from, to, 24).map(a => unit_point(x + 0.27 * a.cos(), 0.7 + 0.3 * a.sin()))
+}
+
 // The slot that shops' pegs take. It's 32 by 10 mm, with a peak in the middle.
 pub const euro_slot = slot_arc(29.0, 3.0, 3.0, -pi / 2.0)
   + slot_arc(16.0, 6.0, 4.0, 0.0)
@@ -43,6 +51,7 @@ fn slot_arc(x: F64, y: F64, radius: F64, start: F64) -> List<UnitPoint> {
 
 pub fn fit(curve: [UnitPoint], rect: Rect) -> List<Point> {
   require rect.has_area()
+  claim result.size == curve.size
   claim every point in result { rect.holds(point) }
 
   curve.map(point => Point {

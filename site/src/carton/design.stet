@@ -6,10 +6,14 @@ pub const longest_side = 400 * mm
 pub const thinnest_board = 200
 pub const thickest_board = 2 * mm
 pub const most_clearance = 5 * mm
+pub const smallest_window = 5 * mm
+pub const farthest_offset = 400 * mm
 
 pub type Side = Int where shortest_side <= it <= longest_side
 pub type Thickness = Int where thinnest_board <= it <= thickest_board
 pub type Clearance = Int where 0 <= it <= most_clearance
+pub type WindowSide = Int where smallest_window <= it <= longest_side
+pub type Offset = Int where -farthest_offset <= it <= farthest_offset
 
 pub table Board | title: Str   | thickness: Thickness {
   white         | "White card" | 350
@@ -40,6 +44,24 @@ pub table Wall | title: Str {
   right        | "Right side"
 }
 
+pub table Shape | title: Str {
+  rounded       | "Rounded"
+  oval          | "Oval"
+  arch          | "Arch"
+  heart         | "Heart"
+}
+
+// The window that was asked for, which may be refused.
+pub data WindowPlan {
+  wall: Wall = :front,
+  shape: Shape = :arch,
+  width: WindowSide = 36 * mm,
+  height: WindowSide = 40 * mm,
+  // These two go from the middle of the wall to the middle of the window.
+  across: Offset = 0,
+  up: Offset = -12 * mm,
+}
+
 pub data Design {
   // These three measure the product, and not the carton.
   width: Side = 62 * mm,
@@ -53,6 +75,8 @@ pub data Design {
   bottom: Bottom = :reverse_tuck,
   has_hang_tab: Bool = false,
   wants_thumb_notch: Bool = true,
+  wants_window: Bool = false,
+  window: WindowPlan = WindowPlan {},
 }
 
 pub fn Wall.is_side(self) -> Bool { self is :left | :right }

@@ -1,0 +1,145 @@
+// Where a window may go, and the shape that it's cut to.
+import ./curves
+import ./design { Design, Offset, Shape, Wall, WindowPlan, WindowSide }
+import ./geometry { Microns, Point, Rect, mm }
+import ./layout
+import ./outlines
+import ./parts { Part }
+import ./pattern { Pattern }
+
+// A narrower strip of board than this, beside a window, would tear or buckle as it's folded.
+pub const margin = 4 * mm
+
+// A crease is named by its two panels, and a glue area by the panel that it's on.
+pub type Obstacle = crease(Part, Part) | glue(Part) | edge | thumb_notch
+
+// If the window doesn't cross the obstacle, it comes within the margin of it.
+pub data Refusal { obstacle: Obstacle, crosses: Bool }
+
+pub fn middle_of(design: Design, wall: Wall) -> Point {
+  Point { x: layout.face(design, wall).center().x, y: layout.inside_height(design) / 2 }
+}
+
+// The rectangle round the window that was asked for.
+pub fn area(design: Design) -> Rect {
+  plan = design.window
+  middle = middle_of(design, plan.wall)
+  Rect.around(Point { x: middle.x + plan.across, y: middle.y + plan.up }, plan.width, plan.height)
+}
+
+pub fn refusal(design: Design, pattern: Pattern) -> Refusal? {
+  if obstacle_in(area(design), design, pattern) is some(obstacle) {
+    return Refusal { obstacle, crosses: true }
+  }
+
+  Refusal { obstacle: try obstacle_in(area(design).grown(margin), design, pattern), crosses: false }
+}
+
+fn obstacle_in(rect: Rect, design: Design, pattern: Pattern) -> Obstacle? {
+  claim if result is some(obstacle) { is_in(obstacle, rect, design, pattern) }
+  claim if result is none { is_clear(rect, design, pattern) }
+
+  for panel in pattern.panels {
+    if panel.crease is some(crease) and crease.line.overlaps(rect) {
+      return :crease(crease.parent, panel.part)
+    }
+
+    if panel.glue is some(glue) and glue.area.overlaps(rect) { return :glue(panel.part) }
+  }
+
+  wall = design.window.wall
+  if not layout.face(design, wall).contains(rect) { return :edge }
+  if outlines.thumb_notch(design, wall) is some(notch) and notch.overlaps(rect) {
+    return :thumb_notch
+  }
+
+  none
+}
+
+pub spec fn is_clear(rect: Rect, design: Design, pattern: Pattern) -> Bool {
+  layout.face(design, design.window.wall).contains(rect)
+    and outlines.thumb_notch(design, design.window.wall)?.overlaps(rect) != true
+    and every panel in pattern.panels {
+      panel.crease?.line.overlaps(rect) != true and panel.glue?.area.overlaps(rect) != true
+    }
+}
+
+pub spec fn is_in(obstacle: Obstacle, rect: Rect, design: Design, pattern: Pattern) -> Bool {
+  match obstacle {
+    :crease(parent, part) => any panel in pattern.panels {
+      panel.part == part
+        and panel.crease is some(crease)
+        and crease.parent == parent
+        and crease.line.overlaps(rect)
+    }
+    :glue(part) => any panel in pattern.panels {
+      panel.part == part and panel.glue?.area.overlaps(rect) == true
+    }
+    :edge => not layout.face(design, design.window.wall).contains(rect)
+    :thumb_notch => outlines.thumb_notch(design, design.window.wall)?.overlaps(rect) == true
+  }
+}
+
+// The window, moved and if need be made smaller, so that it's allowed on the same wall. It's none
+// if that wall is too small.
+pub fn fitted(design: Design, pattern: Pattern) -> WindowPlan? {
+  plan = design.window
+  room = free_room(design, pattern, plan.wall)
+  middle = middle_of(design, plan.wall)
+  (width, across) = squeeze(plan.width, plan.across, room.left - middle.x, room.right - middle.x)
+  (height, up) = squeeze(plan.height, plan.up, room.bottom - middle.y, room.top - middle.y)
+  WindowPlan {
+    ..plan,
+    width: try WindowSide.of(width),
+    height: try WindowSide.of(height),
+    across: try Offset.of(across),
+    up: try Offset.of(up),
+  }
+}
+
+// Fits a length and its middle between two limits. Those are first brought in to half millimeters,
+// so that the answer is a tidy number.
+fn squeeze(length: Microns, middle: Microns, from: Microns, to: Microns) -> (Microns, Microns) {
+  step = mm / 2
+  (low, high) = (-((-from).floor_div(step)) * step, to.floor_div(step) * step)
+  size = min(length, high - low)
+  (size, min(max(middle - size / 2, low), high - size) + size / 2)
+}
+
+fn free_room(design: Design, pattern: Pattern, wall: Wall) -> Rect {
+  var room = layout.face(design, wall)
+  if outlines.thumb_notch(design, wall) is some(notch) { room.top = notch.bottom }
+  if pattern.panels.first_where(panel => panel.part == :wall(wall))?.glue is some(glue) {
+    // The seam lands along the right side's far edge, and a tab's liner along the top of the back.
+    if wall == :right { room.right = glue.area.left } else { room.top = glue.area.bottom }
+  }
+
+  room.grown(-margin)
+}
+
+pub fn outline(shape: Shape, rect: Rect) -> List<Point> {
+  require rect.width() >= mm and rect.height() >= mm
+  claim every point in result { rect.holds(point) }
+
+  radius = min(3 * mm, min(rect.width(), rect.height()) / 4)
+  foot = lower_corners(rect, radius)
+  match shape {
+    :rounded => upper_corners(rect, radius, radius) + foot
+    :arch =>
+      upper_corners(rect, rect.width() / 2, min(rect.width() / 2, rect.height() * 2 / 3)) + foot
+    :oval => curves.fit(curves.circle, rect)
+    :heart => curves.fit(curves.heart, rect)
+  }
+}
+
+fn upper_corners(rect: Rect, width: Microns, height: Microns) -> List<Point> {
+  band = Rect { ..rect, bottom: rect.top - height }
+  curves.fit(curves.top_right, Rect { ..band, left: band.right - width })
+    + curves.fit(curves.top_left, Rect { ..band, right: band.left + width })
+}
+
+fn lower_corners(rect: Rect, radius: Microns) -> List<Point> {
+  band = Rect { ..rect, top: rect.bottom + radius }
+  curves.fit(curves.bottom_left, Rect { ..band, right: band.left + radius })
+    + curves.fit(curves.bottom_right, Rect { ..band, left: band.right - radius })
+}

@@ -1,0 +1,68 @@
+// The front is 64 mm wide. The right side is 34.5 mm wide, and the seam lands on 12 mm of that.
+const sample = Design { width: 60 * mm, depth: 30 * mm, height: 90 * mm, thickness: 1 * mm }
+const small = WindowPlan { width: 10 * mm, height: 10 * mm, across: 0, up: 0 }
+
+fn refusal_of(plan: WindowPlan, base: Design = sample) -> Refusal? {
+  refusal(Design { ..base, window: plan }, Pattern(base))
+}
+
+test "a window may come up to the margin of a crease, and no nearer" {
+  corner: Obstacle = :crease(:wall(:front), :wall(:right))
+  expect refusal_of(WindowPlan { ..small, across: 23_000 }) is none
+  expect refusal_of(WindowPlan { ..small, across: 23_001 })
+    == Refusal { obstacle: corner, crosses: false }
+  expect refusal_of(WindowPlan { ..small, across: 27_001 })
+    == Refusal { obstacle: corner, crosses: true }
+}
+
+test "a window that fits the left side meets the seam's glue on the right" {
+  wide = WindowPlan { ..small, width: 20 * mm }
+  expect refusal_of(WindowPlan { ..wide, wall: :left }) is none
+  expect refusal_of(WindowPlan { ..wide, wall: :right })
+    == Refusal { obstacle: :glue(:wall(:right)), crosses: true }
+}
+
+test "a hang tab's glue takes the top of the back" {
+  high = WindowPlan { ..small, wall: :back, up: 34 * mm }
+  expect refusal_of(high) is none
+  expect refusal_of(high, Design { ..sample, has_hang_tab: true })?.obstacle == :glue(:wall(:back))
+}
+
+test "a window keeps off the thumb notch, and stays on its wall" {
+  expect refusal_of(WindowPlan { ..small, up: 36 * mm })?.obstacle == :thumb_notch
+  expect refusal_of(WindowPlan { ..small, up: 200 * mm })?.obstacle == :edge
+}
+
+test "a window that's too large is fitted to all of the free room" {
+  huge = Design {
+    ..sample,
+    window: WindowPlan { ..small, wall: :right, width: 99 * mm, height: 99 * mm },
+  }
+
+  expect fitted(huge, Pattern(huge))
+    == WindowPlan { wall: :right, width: 14 * mm, height: 85 * mm, across: -6 * mm, up: 0 }
+}
+
+test "a wall can be too small for any window" {
+  thin = Design { depth: 10 * mm, window: WindowPlan { wall: :right } }
+  expect fitted(thin, Pattern(thin)) is none
+}
+
+test "a fitted window is never refused" (design: Design) {
+  if fitted(design, Pattern(design)) is some(plan) {
+    expect refusal_of(plan, design) is none
+  } else {
+    expect min(design.width, min(design.depth, design.height)) < 25 * mm
+  }
+}
+
+test "each shape reaches all four sides of its rectangle" (
+  shape: Shape,
+  width: WindowSide,
+  height: WindowSide,
+) {
+  rect = Rect { left: 0, bottom: 0, right: width, top: height }
+  var reached = Rect.around(rect.center(), 0, 0)
+  for point in outline(shape, rect) { reached = reached.union(Rect.between(point, point)) }
+  expect reached.width() * 1000 >= width * 998 and reached.height() * 1000 >= height * 998
+}
