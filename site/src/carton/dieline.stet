@@ -1,0 +1,104 @@
+// A carton as lines and labels, which the screen and each kind of file draw in their own way.
+import ./carton { Carton }
+import ./cuts
+import ./geometry { Direction, Microns, Point, Rect, Segment, mm }
+import ./layout
+import ./markings { Glue }
+import ./names
+import ./outlines
+import ./parts { flap_at }
+import ./pattern { Panel }
+import ./windows
+
+// A panel's name, under an arrow that shows which way is up. `size` is the height of its font.
+pub data Label { text: Text, center: Point, size: Microns, upright: Direction }
+
+pub data Dieline {
+  sheet: Rect,
+  // These are closed lines. The holes come first, to be cut while the sheet still holds the piece.
+  cuts: List<List<Point>>,
+  creases: List<Segment>,
+  glue: List<Glue>,
+  labels: List<Label>,
+}
+
+pub fn Dieline.new(carton: Carton) -> Dieline {
+  panels = carton.pattern.panels
+  Dieline {
+    sheet: carton.pattern.sheet(),
+    cuts: panels.flat_map(panel => carton.holes_in(panel)) + [cuts.contour(carton.pattern)],
+    creases: panels.filter_map(panel => panel.crease?.line.diagonal()),
+    glue: panels.filter_map(panel => panel.glue),
+    labels: panels.map(panel => label_for(carton, panel)),
+  }
+}
+
+fn label_for(carton: Carton, panel: Panel) -> Label {
+  text = names.name(carton.design, panel.part)
+  upright = markings.upright(panel.part)
+  room = free_board(carton, panel)
+  (along, across) = if upright is :up | :down {
+    (room.width(), room.height())
+  } else {
+    (room.height(), room.width())
+  }
+
+  largest = max(3 * mm, carton.pattern.sheet().width() / 45)
+  size = min(largest, min(along * 3 / 2 / (text.size + 1), across * 2 / 7))
+  Label { text, center: room.center(), size, upright }
+}
+
+// A part of a panel that has room for writing, away from its holes.
+pub fn free_board(carton: Carton, panel: Panel) -> Rect {
+  (design, rect) = (carton.design, panel.bounds)
+  match panel.part {
+    :wall(wall) => {
+      var face = layout.face(design, wall)
+      if outlines.thumb_notch(design, wall) is some(notch) { face.top = notch.bottom }
+      has_window = carton.window is :cut(_) and design.window.wall == wall
+      if has_window { beside(windows.area(design), face) } else { face }
+    }
+    :flap(end, :left) if flap_at(design, end, :left) == :lock_side => Rect {
+      ..rect,
+      left: rect.center().x,
+    }
+    :flap(end, :right) if flap_at(design, end, :right) == :lock_side => Rect {
+      ..rect,
+      right: rect.center().x,
+    }
+    :flap(end, wall) if flap_at(design, end, wall) == :lock_slot => Rect {
+      ..rect,
+      bottom: rect.bottom + layout.lock_tip(design),
+    }
+    :tab_liner => Rect { ..rect, bottom: rect.bottom + layout.tab_height * 2 / 3 }
+    else => rect
+  }
+}
+
+// The roomiest of the four strips of a wall that a window leaves.
+fn beside(window: Rect, face: Rect) -> Rect {
+  strips = [
+    Rect { ..face, bottom: window.top },
+    Rect { ..face, top: window.bottom },
+    Rect { ..face, right: window.left },
+    Rect { ..face, left: window.right },
+  ]
+  strips.sorted_by(strip => -min(strip.width(), 2 * strip.height()))[0]
+}
+
+// A point near the label, in tenths of its size, as someone who's reading it would measure.
+fn Label.offset(self, right: Int, up: Int) -> Point {
+  Point {
+    x: @center.x + (right * @upright.y + up * @upright.x) * @size / 10,
+    y: @center.y + (up * @upright.y - right * @upright.x) * @size / 10,
+  }
+}
+
+// The middle of the line that the text stands on.
+pub fn Label.baseline(self) -> Point { @offset(0, -11) }
+
+// The arrow, as one stroke.
+pub fn Label.arrow(self) -> List<Point> {
+  tip = @offset(0, 13)
+  [@offset(0, 1), tip, @offset(-4, 9), tip, @offset(4, 9)]
+}
