@@ -5,7 +5,7 @@ test "a reverse tuck carton has a label on each of its 13 panels, and 12 creases
   dieline = Dieline(Carton(Design {}))
   expect dieline.creases.size == 12 and dieline.cuts.size == 1 and dieline.glue.size == 2
   expect dieline.labels.map(label => "{label.text} {label.upright.name}") == [
-    "Front up", "Left side up", "Right side up", "Back up", "Glue seam up",
+    "Front up", "Left side up", "Right side up", "Back up", "Seam up",
     "Dust flap left", "Dust flap right", "Top down",
     "Bottom up", "Dust flap right", "Dust flap left", "Top tuck down", "Bottom tuck down",
   ]

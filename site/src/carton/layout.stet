@@ -158,6 +158,11 @@ fn narrowed(rect: Rect, inset: Microns) -> Rect {
   Rect { ..rect, left: rect.left + inset, right: rect.right - inset }
 }
 
+// The width, depth and height of the space that's kept clear for the product.
+pub fn inside_size(design: Design) -> [Microns; 3] {
+  [design.width + 2 * design.clearance, design.depth + 2 * design.clearance, inside_height(design)]
+}
+
 // The closed carton's width, depth and height, without any hang tab.
 pub fn outside_size(design: Design) -> [Microns; 3] {
   ends = End.all.sum(end => end_thickness(design, end))

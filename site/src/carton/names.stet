@@ -5,7 +5,7 @@ import ./parts { End, Part, flap_at }
 pub fn name(design: Design, part: Part) -> Text {
   match part {
     :wall(wall) => wall.title
-    :seam => "Glue seam"
+    :seam => "Seam"
     :flap(end, wall) => flap_name(design, end, wall)
     :tuck(end) => "{end.title} tuck"
     :tab_liner => "Tab liner"

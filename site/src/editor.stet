@@ -1,0 +1,8 @@
+// The design that's being worked on.
+import ./carton/carton { Carton }
+import ./carton/design { Design }
+import ./units { Unit }
+
+pub var design = Design { wants_window: true }
+pub var unit = Unit.millimeters
+pub live carton = Carton(@design)

@@ -1,0 +1,67 @@
+import extra/zoomable { Zoomable }
+import ../carton/dieline { Dieline }
+import ../editor
+import ../svg
+import ./figures { Figures }
+
+pub view FlatPattern() {
+  live dieline = Dieline(editor.carton)
+  live frame = @dieline.sheet.grown(@dieline.sheet.width() / 16)
+
+  <section class="pane pattern" aria-labelledby="pattern-title">
+    <header>
+      <h2 id="pattern-title">"Flat pattern"</h2>
+      <p>"Seen from the printed side"</p>
+    </header>
+    <div class="mat">
+      <Zoomable label="Pattern" fills>
+        <svg id="pattern" viewBox={svg.view_box(@frame)} role="group" aria-label="Cutting pattern">
+          <Hatching spacing={svg.number(@frame.width()) / 120.0}/>
+          <Lines dieline={@dieline}/>
+        </svg>
+      </Zoomable>
+    </div>
+    <Legend/>
+    <Figures/>
+  </section>
+}
+
+view Lines(dieline: Dieline) {
+  live outline = svg.rings(dieline.cuts)
+
+  <clipPath id="on-board"><path d={@outline} clip-rule="evenodd"/></clipPath>
+  <path class="board" d={@outline}/>
+  <g clip-path="url(#on-board)">
+    for i, glue in dieline.glue key i {
+      <path class="glue" class.reverse={glue.is_on_reverse} d={svg.ring(glue.area.corners())}/>
+    }
+  </g>
+  for i, crease in dieline.creases key i { <path class="crease" d={svg.segment(crease)}/> }
+  for i, cut in dieline.cuts key i { <path class="cut" d={svg.ring(cut)}/> }
+  for i, label in dieline.labels key i {
+    <path class="arrow" d={svg.line(label.arrow())}/>
+    <text transform={svg.placing(label)} font-size={svg.number(label.size)}>{label.text}</text>
+  }
+}
+
+view Hatching(spacing: F64) {
+  <pattern
+    id="hatch"
+    width={spacing}
+    height={spacing}
+    patternUnits="userSpaceOnUse"
+    patternTransform="rotate(45)"
+  >
+    <rect class="stripe" width={spacing / 2.0} height={spacing}/>
+  </pattern>
+}
+
+view Legend() {
+  <ul class="legend" aria-label="Key">
+    <li><span class="key-cut"></span>"Cut"</li>
+    <li><span class="key-crease"></span>"Crease"</li>
+    <li><span class="key-glue"></span>"Glue"</li>
+    <li><span class="key-reverse"></span>"Glued on the other side"</li>
+    <li><b>"↑"</b>"Upright"</li>
+  </ul>
+}

@@ -1,0 +1,62 @@
+// Lengths as people write and read them.
+import ./carton/geometry { Microns }
+
+pub table Unit | symbol: Str | microns: Int | places: u8 {
+  millimeters  | "mm"        | 1000         | 2
+  inches       | "in"        | 25_400       | 3
+}
+
+const suffixes = [("mm", 1000), ("cm", 10_000), ("in", 25_400), ("\"", 25_400)]
+
+// A length as a bare number, with no zeros on the end.
+pub fn Unit.number(self, length: Microns) -> Text {
+  scale = Int(10).pow(@places)
+  steps = (length.abs() * scale + @microns / 2) / @microns
+  var fraction = ".{(steps % scale).zero_pad(@places)}"
+  while fraction.ends_with("0") or fraction == "." { fraction.truncate(fraction.size - 1) }
+  sign = if length < 0 and steps > 0 { "-" } else { "" }
+  "{sign}{steps / scale}{fraction}"
+}
+
+pub fn Unit.show(self, length: Microns) -> Text { "{@number(length)} {@symbol}" }
+
+pub fn Unit.show_size(self, lengths: [Microns]) -> Text {
+  "{lengths.map(length => @number(length)).join(" × ")} {@symbol}"
+}
+
+// Reads a length such as "62", "6,5" or "2 1/2". A unit after the number overrides this one.
+pub fn Unit.read(self, typed: Str) -> Microns? {
+  text = typed.trim().lower_ascii().replace(",", ".")
+  for (suffix, microns) in suffixes {
+    if text.strip_suffix(suffix) is some(number) { return read_scaled(number.trim(), microns) }
+  }
+
+  read_scaled(text, @microns)
+}
+
+fn read_scaled(text: Str, microns: Int) -> Microns? {
+  if text.strip_prefix("-") is some(rest) and not rest.starts_with("-") {
+    return -(try read_scaled(rest, microns))
+  }
+
+  ((try read_number(text)) * F64(microns)).round().to_int()
+}
+
+fn read_number(text: Str) -> F64? {
+  (start, some(denominator)) = text.cut('/') else return text.to_float()
+  (whole, numerator) = match start.cut(' ') {
+    (before, some(after)) => (before, after)
+    (alone, none) => ("0", alone)
+  }
+
+  F64(try whole.parse_digits(10))
+    + F64(try numerator.parse_digits(10)) / F64(try denominator.parse_digits(10))
+}
+
+// Reads a length that has to be within limits. A limit is rounded when it's shown, so a length
+// that's shown the same way counts as that limit.
+pub fn Unit.read_between(self, typed: Str, least: Microns, most: Microns) -> Microns? {
+  length = try @read(typed)
+  if least <= length <= most { return length }
+  [least, most].first_where(limit => @read(@number(limit)) == length)
+}

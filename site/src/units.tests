@@ -1,0 +1,26 @@
+test "lengths are shown without needless zeros" {
+  expect [100_000, 62_500, 350, -1250, 0, -2].map(n => Unit.millimeters.number(n))
+    == ["100", "62.5", "0.35", "-1.25", "0", "0"]
+  expect Unit.inches.show_size([25_400, 63_500, 500]) == "1 × 2.5 × 0.02 in"
+}
+
+test "a length may have a comma, a fraction or a unit of its own" {
+  expect Unit.millimeters.read(each("62.5", " 62,5 ", "6.25 cm", "62.5MM", "62 1/2")) == 62_500
+  expect Unit.inches.read(each("2.5", "2 1/2", "5/2", "2.5\"", "63.5 mm")) == 63_500
+  expect Unit.inches.read("-1 1/2") == -38_100
+}
+
+test "nonsense isn't a length" {
+  expect Unit.millimeters.read(each("", "mm", "wide", "1/0", "0/0", "1 2", "--5", "NaN", "1e300"))
+    is none
+}
+
+test "a limit is accepted as it's shown, but nothing beyond it" {
+  expect Unit.inches.read_between("0.079", 200, 2000) == 2000
+  expect Unit.inches.read_between("0.08", 200, 2000) is none
+  expect Unit.millimeters.read_between("9.99", 10_000, 400_000) is none
+}
+
+test "what's shown reads back to within its rounding" (unit: Unit, length: i32) {
+  expect unit.read(unit.show(length)) is some(back) and (back - length).abs() <= 13
+}
