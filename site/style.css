@@ -6,6 +6,7 @@
   --radius: 10px;
   --font-heading: "Iowan Old Style", "Palatino Linotype", Palatino, Georgia, serif;
   --desk: light-dark(#f6f2ea, #171614);
+  --refusal: light-dark(#b3261e, #ff9d94);
 }
 
 .app { min-height: 100dvh; display: grid; grid-template: auto minmax(0, 1fr) / minmax(0, 1fr); background: var(--desk) }
@@ -24,6 +25,16 @@
 
 main { display: grid; grid-template-columns: minmax(0, 1fr) }
 
+.settings { background: var(--background); border-right: 1px solid var(--border) }
+.settings section { display: grid; gap: 0.5rem; padding: 0.75rem 1.125rem; border-bottom: 1px solid var(--border) }
+.settings section:last-child { border-bottom: 0 }
+.settings header { display: flex; align-items: center; justify-content: space-between }
+.settings h2 { margin: 0; font-size: 0.9375rem }
+
+.fields { display: grid; grid-template-columns: repeat(2, minmax(0, 1fr)); gap: 0.375rem }
+.fields.three { grid-template-columns: repeat(3, minmax(0, 1fr)) }
+.hint { margin: 0; font-size: 0.75rem; color: var(--muted-foreground) }
+
 .pane {
   display: grid;
   grid-template: auto minmax(0, 1fr) / minmax(0, 1fr);
@@ -37,5 +48,6 @@ main { display: grid; grid-template-columns: minmax(0, 1fr) }
 
 @media (min-width: 1100px) {
   .app { height: 100dvh }
-  main { grid-template-rows: minmax(0, 1fr) }
+  main { grid-template: minmax(0, 1fr) / 21rem minmax(0, 1fr) }
+  .settings { overflow-y: auto }
 }

@@ -1,5 +1,6 @@
 import icons { Icon }
 import ./ui/flat_pattern { FlatPattern }
+import ./ui/settings { Settings }
 
 view Page() {
   <div class="app">
@@ -7,6 +8,7 @@ view Page() {
       <h1><Icon name={icons.package_open}/>"Folding Carton Maker"</h1>
     </header>
     <main>
+      <Settings/>
       <FlatPattern/>
     </main>
   </div>

@@ -24,16 +24,16 @@ pub table Board | title: Str   | thickness: Thickness {
 
 pub table Top | title: Str {
   tuck        | "Tuck lid"
-  sealed      | "Glued shut"
-  open        | "Open"
+  sealed      | "Glued top"
+  open        | "Open top"
 }
 
 pub table Bottom | title: Str {
   reverse_tuck   | "Reverse tuck"
   straight_tuck  | "Straight tuck"
   snap_lock      | "Snap lock"
-  sealed         | "Glued shut"
-  open           | "Open"
+  sealed         | "Glued bottom"
+  open           | "Open bottom"
 }
 
 // The walls are in their order on the sheet, from left to right.

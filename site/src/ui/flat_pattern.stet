@@ -40,7 +40,9 @@ view Lines(dieline: Dieline) {
   for i, cut in dieline.cuts key i { <path class="cut" d={svg.ring(cut)}/> }
   for i, label in dieline.labels key i {
     <path class="arrow" d={svg.line(label.arrow())}/>
-    <text transform={svg.placing(label)} font-size={svg.number(label.size)}>{label.text}</text>
+    <text class="name" transform={svg.placing(label)} font-size={svg.number(label.size)}>
+      {label.text}
+    </text>
   }
 }
 

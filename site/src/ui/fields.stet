@@ -1,0 +1,92 @@
+// The controls that the settings are made of.
+import ../carton/geometry { Microns, mm }
+import ../editor
+
+// A length in the chosen unit. `on.set` only ever gets one that's from `least` to `most`. An entry
+// counts once it's finished, since "500" would otherwise pass through 50, and stay there.
+pub view LengthField(
+  label: Str,
+  length: Microns,
+  least: Microns,
+  most: Microns,
+  step: Microns = mm,
+  on.set: Microns,
+) {
+  var mistake: Text? = none
+
+  task forget_mistake {
+    restart on length
+
+    @mistake = none
+  }
+
+  fn enter(typed: Str) {
+    @mistake = none
+    if editor.unit.read_between(typed, least, most) is some(entered) {
+      on.set(entered)
+    } else {
+      @mistake = typed.trim().first_bytes(20)
+    }
+  }
+
+  fn nudge(typed: Str, by: Microns) {
+    start = editor.unit.read_between(typed, least, most) else length
+    on.set((start + by).clamp(least, most))
+  }
+
+  <label class="length">
+    {label}
+    <span class="input">
+      <input
+        aria-label={label}
+        aria-invalid={@mistake is not none}
+        inputmode={if least < 0 { "text" } else { "decimal" }}
+        autocomplete="off"
+        value={editor.unit.number(length)}
+        on.change={enter(value)}
+        on.keydown.up.prevent={nudge(value, step)}
+        on.keydown.down.prevent={nudge(value, -step)}
+      />
+      <span class="unit">{editor.unit.symbol}</span>
+    </span>
+  </label>
+  if @mistake is some(mistake) {
+    <p class="mistake" role="alert">
+      if not mistake.is_empty() { "“{mistake}” won’t do. " }
+      "{label} has to be from {editor.unit.number(least)} to {editor.unit.show(most)}, "
+      "so it’s still {editor.unit.show(length)}."
+    </p>
+  }
+}
+
+// Radio buttons that are drawn as tiles.
+pub view Tiles<T: Equal + Owned + Copy>(
+  name: HtmlName,
+  label: Str,
+  items: [T],
+  chosen: T,
+  tile: view(T),
+  on.choose: T,
+) {
+  <div class="tiles" class.fours={items.size == 4} role="radiogroup" aria-label={label}>
+    for i, item in items key i {
+      <label class="tile">
+        <input type="radio" name={name} checked={item == chosen} on.change={on.choose(item)}/>
+        tile(item)
+      </label>
+    }
+  </div>
+}
+
+pub view Switch(label: Str, is_on: Bool, disabled: Bool = false, on.switch: Bool) {
+  <label class="switch">
+    {label}
+    <input
+      type="checkbox"
+      role="switch"
+      checked={is_on}
+      disabled={disabled}
+      on.change={on.switch(checked)}
+    />
+  </label>
+}

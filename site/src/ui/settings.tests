@@ -1,0 +1,69 @@
+import test_tabs { css }
+import ./steps { alerts, enter, figures, open_page }
+
+with test_tabs
+
+test "the size, the board and the gap all reach the figures and the creases" {
+  tab = open_page()
+  enter(tab, "Width", "80")
+  enter(tab, "Depth", "40")
+  enter(tab, "Height", "120")
+  enter(tab, "Gap on each side", "2")
+  tab.click("E-flute")
+  expect tab.value("Thickness") == "1.5"
+  expect figures(tab) == ["84 × 44 × 124 mm", "88.5 × 50 × 130 mm", "285.25 × 262.5 mm"]
+
+  // The front's left crease comes after 87 mm of back and 48.5 mm of side.
+  expect tab.count(css("#pattern .crease[d='M135.5 0.75L135.5 -124.75']")) == 1
+}
+
+test "an impossible size is explained, and changes nothing" {
+  tab = open_page()
+  before = figures(tab)
+  enter(tab, "Width", "500")
+  expect alerts(tab) == ["“500” won’t do. Width has to be from 10 to 400 mm, so it’s still 62 mm."]
+  expect tab.value("Width") == "62" and figures(tab) == before
+  enter(tab, "Width", "")
+  expect alerts(tab) == ["Width has to be from 10 to 400 mm, so it’s still 62 mm."]
+  enter(tab, "Width", "70")
+  expect alerts(tab).is_empty()
+}
+
+test "inches are shown and read, and switching units loses nothing" {
+  tab = open_page()
+  tab.click("in")
+  expect tab.value("Width") == "2.441"
+  enter(tab, "Height", "3 1/2")
+  expect figures(tab)[0] == "2.52 × 1.26 × 3.579 in"
+  tab.click("mm")
+  expect figures(tab)[0] == "64 × 32 × 90.9 mm"
+}
+
+test "the arrow keys step from what's typed, and stop at the limit" {
+  tab = open_page()
+  tab.type("Depth", "11.5")
+  tab.press("down")
+  expect tab.value("Depth") == "10.5"
+  tab.press("down")
+  expect tab.value("Depth") == "10" and figures(tab)[0] == "64 × 12 × 90 mm"
+}
+
+test "each closure brings its own panels" {
+  tab = open_page()
+  tab.click("Glued top")
+  tab.click("Snap lock")
+  expect tab.texts(css("#pattern .name"))[5..]
+    == ["Top", "Dust flap", "Dust flap", "Inner flap", "Flap 3", "Flap 2", "Flap 2", "Flap 1"]
+  tab.click("Open top")
+  tab.click("Open bottom")
+  expect tab.texts(css("#pattern .name")) == ["Front", "Left side", "Right side", "Back", "Seam"]
+}
+
+test "a hanging tab sets the thumb notch aside, and gives it back" {
+  tab = open_page()
+  tab.click("Hanging tab")
+  expect tab.is_disabled("Thumb notch") and not tab.is_checked("Thumb notch")
+  expect tab.count(css("#pattern .cut")) == 4
+  tab.click("Hanging tab")
+  expect tab.is_checked("Thumb notch") and tab.count(css("#pattern .cut")) == 2
+}

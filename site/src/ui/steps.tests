@@ -1,0 +1,20 @@
+// Steps that the page's tests share.
+import test_tabs { BrowserTab, css, open_blank_tab }
+
+// Opens the page without its opening animation.
+pub fn open_page(address: Str = "/") -> BrowserTab {
+  tab = open_blank_tab()
+  tab.set_reduced_motion(true)
+  tab.visit(address)
+  tab
+}
+
+pub fn enter(tab: BrowserTab, field: Str, text: Str) {
+  tab.type(css("input[aria-label='{field}']"), text)
+  tab.press("enter")
+}
+
+// The room inside, the closed carton and the board that's needed.
+pub fn figures(tab: BrowserTab) -> List<Text> { tab.texts(css(".figures dd")) }
+
+pub fn alerts(tab: BrowserTab) -> List<Text> { tab.texts(css("main [role=alert]")) }
