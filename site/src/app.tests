@@ -5,7 +5,7 @@ with test_tabs
 test "the first screen shows a soap carton's pattern and its sizes" {
   tab = open_tab("/")
   expect tab.texts(css(".figures dd"))
-    == ["64 × 32 × 90 mm", "65.5 × 34 × 92 mm", "208.75 × 187.5 mm"]
+    == ["64 × 32 × 90 mm", "65.5 × 34 × 92 mm", "208.25 × 187.5 mm"]
   expect tab.count(css("#pattern .crease")) == 12 and tab.count(css("#pattern .arrow")) == 13
   expect tab.count(css("#pattern .cut")) == 2 and tab.count(css("#pattern .glue")) == 2
 }

@@ -1,7 +1,8 @@
 // Where each panel goes on the sheet. All of the allowances for thickness are made here.
 //
 // Board bends around the middle of its thickness, so a crease lies half a thickness beyond the
-// space that it has to enclose. The back wall starts at x = 0, and the inside floor is at y = 0.
+// space that it has to enclose. The carton's back right corner is at x = 0, and its inside floor
+// is at y = 0.
 import ./design { Design, Wall }
 import ./geometry { Microns, Rect, mm }
 import ./parts { End, Flap, Part, flap_at, has_part, has_tab_at, lid_wall, parent_of, tucks_behind }
@@ -57,7 +58,8 @@ fn rim(design: Design, end: End, wall: Wall) -> Microns {
 pub fn face(design: Design, wall: Wall) -> Rect {
   (front, side) = (front_span(design), side_span(design))
   (left, right) = match wall {
-    :back => (0, front)
+    // The back stops a thickness short of its corner, so that the seam turns inside the right wall.
+    :back => (design.thickness, front)
     :left => (front, front + side)
     :front => (front + side, 2 * front + side)
     // The last wall stops at the inside of the back, so that its cut edge can't snag.
@@ -72,7 +74,7 @@ pub fn face(design: Design, wall: Wall) -> Rect {
 pub fn bounds(design: Design, part: Part) -> Rect {
   match part {
     :wall(wall) => wall_bounds(design, wall)
-    :seam => Rect { left: -seam_width(design), bottom: 0, right: 0, top: inside_height(design) }
+    :seam => seam_bounds(design)
     :flap(end, wall) => flap_bounds(design, end, wall)
     :tuck(end) => tuck_bounds(design, end)
     :tab_liner => liner_bounds(design)
@@ -83,7 +85,11 @@ pub fn shared_edge(design: Design, a: Part, b: Part) -> Rect {
   bounds(design, a).intersection(bounds(design, b))
 }
 
-pub fn seam_width(design: Design) -> Microns { (design.depth * 2 / 5).clamp(7 * mm, 15 * mm) }
+fn seam_bounds(design: Design) -> Rect {
+  right = face(design, :back).left
+  width = (design.depth * 2 / 5).clamp(7 * mm, 15 * mm)
+  Rect { left: right - width, bottom: 0, right, top: inside_height(design) }
+}
 
 fn wall_bounds(design: Design, wall: Wall) -> Rect {
   rect = face(design, wall)
@@ -95,7 +101,7 @@ fn flap_bounds(design: Design, end: End, wall: Wall) -> Rect {
   rect = beyond(face(design, wall), end, flap_reach(design, end, wall, flap))
   match flap {
     :lid | :inner_seal | :outer_seal | :single_seal | :lock_tongue => rect
-    :lock_slot => narrowed(rect, half_thickness(design) + slack)
+    :lock_slot => between_sides(design, rect)
     :dust | :glued_dust | :lock_side => between_front_and_back(design, end, wall, rect)
   }
 }
@@ -123,7 +129,9 @@ fn flap_reach(design: Design, end: End, wall: Wall, flap: Flap) -> Microns {
 }
 
 // A snap lock's flaps all meet on the middle line of the floor, this far from each side wall.
-pub fn lock_shoulder(design: Design) -> Microns { min(design.depth / 2, design.width / 4) }
+pub fn lock_shoulder(design: Design) -> Microns {
+  min(design.depth / 2, design.width / 4) + design.thickness
+}
 
 // How far a snap lock's flaps go on past that point, to catch behind each other.
 pub fn lock_tip(design: Design) -> Microns {
@@ -142,9 +150,10 @@ fn liner_bounds(design: Design) -> Rect {
   between_sides(design, beyond(wall_bounds(design, :back), :top, reach))
 }
 
-// Trims a panel so that it slides in between the side walls, and past the seam.
+// Centers a panel between the side walls, and trims it so that it slides in past the seam.
 fn between_sides(design: Design, rect: Rect) -> Rect {
-  narrowed(rect, half_thickness(design) + design.thickness + slack)
+  inset = half_thickness(design) + design.thickness + slack
+  Rect { ..rect, left: rect.right - front_span(design) + inset, right: rect.right - inset }
 }
 
 fn beyond(rect: Rect, end: End, reach: Microns) -> Rect {
@@ -152,10 +161,6 @@ fn beyond(rect: Rect, end: End, reach: Microns) -> Rect {
     :top => Rect { ..rect, bottom: rect.top, top: rect.top + reach }
     :bottom => Rect { ..rect, bottom: rect.bottom - reach, top: rect.bottom }
   }
-}
-
-fn narrowed(rect: Rect, inset: Microns) -> Rect {
-  Rect { ..rect, left: rect.left + inset, right: rect.right - inset }
 }
 
 // The width, depth and height of the space that's kept clear for the product.
@@ -188,7 +193,7 @@ pub proof fn the_product_has_room(design: Design, end: End, other_end: End) {
   spec free_depth = bounds(design, :wall(:left)).width() - board - in_front - at_back - liner
   claim free_depth >= design.depth + 2 * design.clearance
   claim bounds(design, :wall(:front)).width() - 2 * board == design.width + 2 * design.clearance
-  claim bounds(design, :wall(:back)).width() == bounds(design, :wall(:front)).width()
+  claim bounds(design, :wall(:back)).width() + board == bounds(design, :wall(:front)).width()
 }
 
 // The flaps of two walls that meet are creased at least a thickness apart, so one can lie on the

@@ -5,14 +5,14 @@ fn rect(left: Int, bottom: Int, right: Int, top: Int) -> Rect { Rect { left, bot
 
 test "a reverse tuck carton has the sizes that were worked out by hand" {
   // The front gains two half walls and the seam. A side gains two half walls and two tucks.
-  expect bounds(sample, :wall(:back)) == rect(0, -2000, 64_000, 93_500)
+  expect bounds(sample, :wall(:back)) == rect(1000, -2000, 64_000, 93_500)
   expect bounds(sample, :wall(:left)) == rect(64_000, -500, 99_000, 92_500)
   expect bounds(sample, :wall(:front)) == rect(99_000, -1500, 163_000, 94_000)
   expect bounds(sample, :wall(:right)) == rect(163_000, -500, 197_500, 92_500)
-  expect bounds(sample, :seam) == rect(-12_000, 0, 0, 92_000)
+  expect bounds(sample, :seam) == rect(-11_000, 0, 1000, 92_000)
 
   // The lid is a thickness short of the front, so that its tuck goes in behind that.
-  expect bounds(sample, :flap(:top, :back)) == rect(0, 93_500, 64_000, 127_500)
+  expect bounds(sample, :flap(:top, :back)) == rect(1000, 93_500, 64_000, 127_500)
   expect bounds(sample, :tuck(:top)) == rect(1700, 127_500, 62_300, 142_500)
   expect bounds(sample, :flap(:top, :left)) == rect(64_700, 92_500, 97_300, 112_500)
   expect outside_size(sample) == [65_000, 36_000, 96_000]

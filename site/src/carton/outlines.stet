@@ -73,7 +73,7 @@ fn flap_profile(
   reach: Microns,
 ) -> List<Point> {
   (shoulder, tip) = (layout.lock_shoulder(design), layout.lock_tip(design))
-  inset = (layout.face(design, wall).width() - length) / 2
+  inset = (layout.front_span(design) - length) / 2
   match flap_at(design, end, wall) else panic("this design has no such flap") {
     :lid | :outer_seal | :single_seal => tapered(length, reach, 0)
     :inner_seal => tapered(length, reach, 1 * mm)
@@ -131,8 +131,7 @@ fn hooked(length: Microns, reach: Microns, tip: Microns, is_back_on_left: Bool) 
 
 // The hole in a hang tab. One that's too narrow for a euro slot gets a round hole.
 pub fn hang_hole(design: Design) -> List<Point> {
-  tab = layout.bounds(design, :wall(:back))
-  center = at(tab.center().x, tab.top - 12 * mm)
+  center = at(layout.front_span(design) / 2, layout.bounds(design, :wall(:back)).top - 12 * mm)
   if has_room_for_euro_slot(design) {
     return curves.fit(curves.euro_slot, Rect.around(center, 32 * mm, 10 * mm))
   }

@@ -6,7 +6,8 @@ fn width_of(points: [Point]) -> Microns {
 }
 
 test "the seam tapers away from its crease" {
-  expect outline(sample, :seam) == [at(0, 0), at(0, 92_000), at(-12_000, 89_000), at(-12_000, 3000)]
+  expect outline(sample, :seam)
+    == [at(1000, 0), at(1000, 92_000), at(-11_000, 89_000), at(-11_000, 3000)]
 }
 
 test "a snap lock's tongue is as wide as its slot, and they meet in the middle" (

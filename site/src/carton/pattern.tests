@@ -39,8 +39,8 @@ test "a sleeve is five panels in a row, with four creases" {
   })
 
   creases = sleeve.panels.filter_map(panel => panel.crease?.line.left)
-  expect creases.sorted() == [0, 52_000, 73_000, 125_000]
-  expect sleeve.sheet() == Rect { left: -8000, bottom: 0, right: 145_500, top: 40_000 }
+  expect creases.sorted() == [1000, 52_000, 73_000, 125_000]
+  expect sleeve.sheet() == Rect { left: -7000, bottom: 0, right: 145_500, top: 40_000 }
 }
 
 test "every glued end, and the seam, has somewhere to put the glue" {

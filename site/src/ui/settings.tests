@@ -11,7 +11,7 @@ test "the size, the board and the gap all reach the figures and the creases" {
   enter(tab, "Gap on each side", "2")
   tab.click("E-flute")
   expect tab.value("Thickness") == "1.5"
-  expect figures(tab) == ["84 × 44 × 124 mm", "88.5 × 50 × 130 mm", "285.25 × 262.5 mm"]
+  expect figures(tab) == ["84 × 44 × 124 mm", "88.5 × 50 × 130 mm", "283.75 × 262.5 mm"]
 
   // The front's left crease comes after 87 mm of back and 48.5 mm of side.
   expect tab.count(css("#pattern .crease[d='M135.5 0.75L135.5 -124.75']")) == 1
