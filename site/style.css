@@ -48,6 +48,9 @@ main { display: grid; grid-template-columns: minmax(0, 1fr) }
 
 @media (min-width: 1100px) {
   .app { height: 100dvh }
-  main { grid-template: minmax(0, 1fr) / 21rem minmax(0, 1fr) }
+  main { grid-template: auto minmax(0, 1fr) auto / 21rem minmax(0, 4fr) minmax(0, 3fr) }
+  main > * { grid-row: 1 / -1 }
+  .pane { grid-template-rows: subgrid }
+  .pane + .pane { padding-left: 0 }
   .settings { overflow-y: auto }
 }

@@ -1,5 +1,6 @@
 import icons { Icon }
 import ./ui/flat_pattern { FlatPattern }
+import ./ui/preview { Preview }
 import ./ui/settings { Settings }
 
 view Page() {
@@ -10,6 +11,7 @@ view Page() {
     <main>
       <Settings/>
       <FlatPattern/>
+      <Preview/>
     </main>
   </div>
 }

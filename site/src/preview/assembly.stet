@@ -33,11 +33,16 @@ pub fn done(design: Design, step: Step, progress: F64) -> F64 {
   fraction * fraction * (3.0 - 2.0 * fraction)
 }
 
+fn index_at(design: Design, progress: F64) -> Size {
+  steps(design).find_last_where(step => done(design, step, progress) > 0.0) else 0
+}
+
+pub fn step_at(design: Design, progress: F64) -> Step { steps(design)[index_at(design, progress)] }
+
 pub fn caption(design: Design, progress: F64) -> Text {
   if progress <= 0.0 { return "Cut out the pattern, and score its creases." }
   if progress >= 1.0 { return "Ready for the shelf." }
-  all = steps(design)
-  at = all.find_last_where(step => done(design, step, progress) > 0.0) else 0
+  (all, at) = (steps(design), index_at(design, progress))
   "Step {at + 1} of {all.size}: {all[at].instruction()}"
 }
 

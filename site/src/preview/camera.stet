@@ -16,6 +16,11 @@ pub fn Camera.toward(self, goal: Camera, share: F64) -> Camera {
   @turned((ahead - tau * (ahead / tau).round()) * share, (goal.tilt - @tilt) * share)
 }
 
+pub fn Camera.is_near(self, other: Camera) -> Bool {
+  goal = @toward(other, 1.0)
+  (goal.turn - @turn).hypot(goal.tilt - @tilt) < 0.01
+}
+
 // A direction as this camera sees it, where x is to the right, y is up and z is toward the eye.
 pub fn Camera.sees(self, way: Spot) -> Spot {
   x = way.x * @turn.cos() + way.z * @turn.sin()

@@ -29,6 +29,8 @@ text { fill: #5d574c; text-anchor: middle }
 .glue.reverse { fill: var(--reverse-glue) }
 .stripe { fill: var(--glue) }
 
+footer { display: grid; gap: 0.625rem }
+
 .legend {
   display: flex;
   flex-wrap: wrap;

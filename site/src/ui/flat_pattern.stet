@@ -21,8 +21,10 @@ pub view FlatPattern() {
         </svg>
       </Zoomable>
     </div>
-    <Legend/>
-    <Figures/>
+    <footer>
+      <Legend/>
+      <Figures/>
+    </footer>
   </section>
 }
 

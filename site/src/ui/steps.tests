@@ -1,10 +1,10 @@
 // Steps that the page's tests share.
 import test_tabs { BrowserTab, css, open_blank_tab }
 
-// Opens the page without its opening animation.
+// The frames are kept few, since each one draws the whole preview.
 pub fn open_page(address: Str = "/") -> BrowserTab {
   tab = open_blank_tab()
-  tab.set_reduced_motion(true)
+  tab.set_frame_rate(5)
   tab.visit(address)
   tab
 }

@@ -1,0 +1,17 @@
+#stage {
+  display: grid;
+  grid-template: minmax(0, 1fr) auto / minmax(0, 1fr);
+  min-height: 0;
+  border-radius: var(--radius);
+  overflow: hidden;
+  background: radial-gradient(circle at 45% 35%, light-dark(#f4f1e8, #4a504b), light-dark(#d5dbd0, #242826) 85%);
+  cursor: grab;
+  touch-action: none;
+  user-select: none;
+}
+
+#stage:active { cursor: grabbing }
+.caption { position: relative; margin: 0; padding: 0.75rem 0.5rem; font-size: 0.875rem; text-align: center }
+.controls { display: grid; grid-template-columns: 6.5rem 1fr; align-items: center; align-content: start; gap: 0.75rem }
+.controls input { width: 100% }
+.option { grid-column: 1 / -1 }
