@@ -8,6 +8,7 @@
 /* A cutting mat. */
 .mat {
   --line: rgb(255 255 255 / 7%);
+  position: relative;
   min-height: 0;
   border-radius: var(--radius);
   overflow: hidden;
@@ -16,6 +17,9 @@
     linear-gradient(90deg, var(--line) 1px, transparent 0) center / 24px 24px,
     light-dark(#2c5a50, #1c3832);
 }
+
+/* This floats, so that the pattern doesn't jump while its window is being dragged. */
+.notice { position: absolute; inset: 0.625rem 0.625rem auto }
 
 svg { display: block; width: 100%; height: 100%; user-select: none }
 path { fill: none; vector-effect: non-scaling-stroke; stroke-linejoin: round }

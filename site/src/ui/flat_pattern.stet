@@ -3,6 +3,7 @@ import ../carton/dieline { Dieline }
 import ../editor
 import ../svg
 import ./figures { Figures }
+import ./window_settings { RefusalNotice }
 
 pub view FlatPattern() {
   live dieline = Dieline(editor.carton)
@@ -20,6 +21,7 @@ pub view FlatPattern() {
           <Lines dieline={@dieline}/>
         </svg>
       </Zoomable>
+      <div class="notice"><RefusalNotice/></div>
     </div>
     <footer>
       <Legend/>

@@ -6,6 +6,7 @@ import ../units { Unit }
 import ./closures { Closures }
 import ./extras { Extras }
 import ./fields { LengthField, Tiles }
+import ./window_settings { WindowSettings }
 
 pub view Settings() {
   <aside class="settings" aria-label="Settings">
@@ -13,6 +14,7 @@ pub view Settings() {
     <Boards/>
     <Closures/>
     <Extras/>
+    <WindowSettings/>
   </aside>
 }
 

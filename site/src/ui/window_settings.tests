@@ -1,0 +1,61 @@
+import test_tabs { BrowserTab, css }
+import ./steps { alerts, enter, open_page }
+
+with test_tabs
+
+fn is_cut(tab: BrowserTab) -> Bool { tab.count(css("#pattern .cut")) == 2 }
+
+fn is_refused(tab: BrowserTab, reason: Str) -> Bool {
+  alerts(tab) == ["The window won’t be cut. It would {reason}."] and not is_cut(tab)
+}
+
+test "a window across a crease is refused, and can be made to fit" {
+  tab = open_page()
+  enter(tab, "Window width", "70")
+  expect is_refused(
+    tab,
+    "cross the crease between the front and the left side, so the fold would buckle",
+  )
+  tab.click("Make it fit")
+  expect tab.value("Window width") == "57" and is_cut(tab) and alerts(tab).is_empty()
+}
+
+test "a window across the seam's glue is refused" {
+  tab = open_page()
+  enter(tab, "Window width", "20")
+  tab.click(css("label", text: "Right side"))
+  expect is_refused(tab, "cross the glue area on the right side, so the joint wouldn’t hold")
+  tab.click(css("label", text: "Left side"))
+  expect is_cut(tab)
+}
+
+test "a window is refused when the carton shrinks round it, and comes back when it grows" {
+  tab = open_page()
+  enter(tab, "Height", "66")
+  expect is_refused(
+    tab,
+    "come within 4 mm of the crease between the front and the bottom, so the fold would buckle",
+  )
+  enter(tab, "Height", "70")
+  expect is_cut(tab)
+}
+
+test "a wall that's too small says so, and turning the window off ends the warning" {
+  tab = open_page()
+  enter(tab, "Depth", "10")
+  tab.click(css("label", text: "Right side"))
+  expect tab.is_visible("This wall is too small for any window.")
+    and not tab.is_visible("Make it fit")
+  tab.click("Window")
+  expect alerts(tab).is_empty() and not is_cut(tab)
+}
+
+test "the window is cut where its numbers say" {
+  tab = open_page()
+  tab.click("Heart")
+  enter(tab, "Shift right", "-3")
+  enter(tab, "Shift up", "5")
+
+  // The middle of the front is at (131, 45), and the tip is 20 mm below the middle of the heart.
+  expect tab.count(css("#pattern .cut[d$='L128 -30Z']")) == 1
+}
