@@ -1,10 +1,11 @@
 import icons { Icon }
+import ./editor
 import ./ui/flat_pattern { FlatPattern }
 import ./ui/preview { Preview }
 import ./ui/settings { Settings }
 
 view Page() {
-  <div class="app">
+  <div class="app" on.keydown.escape={editor.cancel_drag()}>
     <header class="masthead">
       <h1><Icon name={icons.package_open}/>"Folding Carton Maker"</h1>
     </header>

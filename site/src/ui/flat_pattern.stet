@@ -3,6 +3,7 @@ import ../carton/dieline { Dieline }
 import ../editor
 import ../svg
 import ./figures { Figures }
+import ./window_grips { WindowGrips }
 import ./window_settings { RefusalNotice }
 
 pub view FlatPattern() {
@@ -19,6 +20,7 @@ pub view FlatPattern() {
         <svg id="pattern" viewBox={svg.view_box(@frame)} role="group" aria-label="Cutting pattern">
           <Hatching spacing={svg.number(@frame.width()) / 120.0}/>
           <Lines dieline={@dieline}/>
+          if editor.design.wants_window { <WindowGrips frame={@frame}/> }
         </svg>
       </Zoomable>
       <div class="notice"><RefusalNotice/></div>

@@ -1,0 +1,90 @@
+import test_tabs { BrowserTab, css, open_blank_tab }
+import ./steps { alerts, enter, open_page }
+
+with test_tabs
+
+// Where the middle of a grip is on the mat, and how many pixels make a millimeter.
+data Hold { x: F64, y: F64, scale: F64 }
+
+fn find(tab: BrowserTab, grip: Str) -> Hold {
+  (mat, box) = (tab.bounding_box(css(".mat")), tab.bounding_box(css(grip)))
+  Hold {
+    x: box.x + box.width / 2.0 - mat.x,
+    y: box.y + box.height / 2.0 - mat.y,
+    scale: tab.bounding_box(css("#window")).width / 36.0,
+  }
+}
+
+fn grab(tab: BrowserTab, grip: Str) -> Hold {
+  tab.resize(1440, 900)
+  hold = find(tab, grip)
+  pull(tab, hold, 0.0, 0.0)
+  tab.pointer_down()
+  hold
+}
+
+fn pull(tab: BrowserTab, hold: Hold, right: F64, up: F64) {
+  tab.point_at(css(".mat"), hold.x + right * hold.scale, hold.y - up * hold.scale)
+}
+
+fn shift(tab: BrowserTab) -> (Text, Text) { (tab.value("Shift right"), tab.value("Shift up")) }
+
+test "a window is refused while it's dragged over a crease, and cut where it's dropped" {
+  tab = open_page()
+  hold = grab(tab, "#window")
+  pull(tab, hold, -25.0, 0.0)
+  expect alerts(tab).size == 1 and tab.count(css(".refused")) == 1
+
+  // The middle of the back is 98.25 mm to the left.
+  pull(tab, hold, -93.25, 20.0)
+  tab.pointer_up()
+  pull(tab, hold, -90.0, 15.0)
+  expect shift(tab) == ("5", "8") and tab.is_checked("Back") and alerts(tab).is_empty()
+}
+
+test "its corner resizes it" {
+  tab = open_page()
+  pull(tab, grab(tab, "#corner"), 4.0, 5.0)
+  tab.pointer_up()
+  expect tab.value("Window width") == "44" and tab.value("Window height") == "30"
+}
+
+test "it stays under the pointer when the pattern is zoomed" {
+  tab = open_page()
+  tab.click("Zoom in")
+  pull(tab, grab(tab, "#window"), 6.0, 0.0)
+  tab.pointer_up()
+  expect shift(tab) == ("6", "-12")
+}
+
+test "Escape puts it back, though the pointer goes on" {
+  tab = open_page()
+  hold = grab(tab, "#window")
+  pull(tab, hold, 7.0, 0.0)
+  expect shift(tab) == ("7", "-12")
+  tab.press("escape")
+  pull(tab, hold, 9.0, 0.0)
+  tab.pointer_up()
+  expect shift(tab) == ("0", "-12")
+}
+
+test "a click doesn't round off a place that was typed" {
+  tab = open_page()
+  enter(tab, "Shift right", "1.25")
+  _ = grab(tab, "#window")
+  tab.pointer_up()
+  expect shift(tab) == ("1.25", "-12")
+}
+
+test "a finger drags it too, and a touch that's interrupted changes nothing" {
+  tab = open_blank_tab()
+  tab.add_touch_screen()
+  tab.resize(1440, 900)
+  tab.visit("/")
+  hold = find(tab, "#window")
+  tab.finger_down(css(".mat"), hold.x, hold.y)
+  tab.finger_move(css(".mat"), hold.x, hold.y - 20.0 * hold.scale)
+  expect shift(tab) == ("0", "8")
+  tab.cancel_touch()
+  expect shift(tab) == ("0", "-12")
+}
