@@ -19,12 +19,5 @@ pub fn view_box(rect: Rect) -> Text {
 // Puts text that's centered on the origin where a label's words go.
 pub fn placing(label: Label) -> Text {
   at = label.baseline()
-  "translate({number(at.x)} {number(-at.y)}) rotate({degrees(label.upright)})"
-}
-
-table degrees(upright: Direction) -> Int {
-  :up    => 0
-  :right => 90
-  :down  => 180
-  :left  => 270
+  "translate({number(at.x)} {number(-at.y)}) rotate({label.upright.degrees})"
 }

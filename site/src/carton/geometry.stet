@@ -9,11 +9,12 @@ pub data Point { x: Microns, y: Microns }
 pub data Segment { from: Point, to: Point }
 pub data Rect { left: Microns, bottom: Microns, right: Microns, top: Microns }
 
-pub table Direction | x: Int | y: Int {
-  up                | 0      | 1
-  down              | 0      | -1
-  left              | -1     | 0
-  right             | 1      | 0
+// `degrees` goes clockwise from up.
+pub table Direction | x: Int | y: Int | degrees: Int {
+  up                | 0      | 1      | 0
+  down              | 0      | -1     | 180
+  left              | -1     | 0      | 270
+  right             | 1      | 0      | 90
 }
 
 pub fn to_mm(length: Microns) -> F64 { F64(length) / F64(mm) }
