@@ -1,5 +1,6 @@
 import icons { Icon }
 import ./editor
+import ./ui/downloads { Downloads }
 import ./ui/flat_pattern { FlatPattern }
 import ./ui/preview { Preview }
 import ./ui/settings { Settings }
@@ -8,6 +9,7 @@ view Page() {
   <div class="app" on.keydown.escape={editor.cancel_drag()}>
     <header class="masthead">
       <h1><Icon name={icons.package_open}/>"Folding Carton Maker"</h1>
+      <Downloads/>
     </header>
     <main>
       <Settings/>

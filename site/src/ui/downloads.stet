@@ -1,0 +1,95 @@
+import browser
+import icons { Icon }
+import widgets/dialog
+import ../carton/dieline { Dieline }
+import ../editor
+import ../files/dxf_file
+import ../files/pdf_file
+import ../files/svg_file
+import ../files/tiling { Paper, Tiling }
+import ./fields { Switch, Tiles }
+import ./window_settings { RefusalNotice }
+
+var is_open = false
+var paper = Paper.a4
+var has_guides = true
+
+live marked = Dieline(editor.carton)
+live dieline = if @has_guides { @marked } else { Dieline { ..@marked, glue: [], labels: [] } }
+
+fn download(contents: Str, extension: Str, kind: Str) {
+  (design, unit) = (editor.design, editor.unit)
+  size = [design.width, design.depth, design.height].map(side => unit.number(side)).join("x")
+  Files.download(File([contents], "carton-{size}{unit.symbol}.{extension}", type: kind))
+}
+
+pub view Downloads() {
+  <button class="primary" on.click={@is_open = true}>
+    <Icon name={icons.download}/>"Get the pattern"
+  </button>
+  if @is_open {
+    <dialog.Dialog aria-labelledby="downloads-title" on.close={@is_open = false}>
+      <div class="downloads">
+        <header>
+          <h2 id="downloads-title">"Your pattern, at full size"</h2>
+          <button class="ghost icon" aria-label="Close" on.click={@is_open = false}>
+            <Icon name={icons.x}/>
+          </button>
+        </header>
+        <RefusalNotice/>
+        <ToPrint/>
+        <ToCut/>
+        <section>
+          <Switch
+            label="Mark the glue areas and upright arrows"
+            is_on={@has_guides}
+            on.switch={@has_guides = value}
+          />
+          <p>"Turn this off for a machine that cuts along every line that it’s given."</p>
+        </section>
+      </div>
+    </dialog.Dialog>
+  }
+}
+
+view ToPrint() {
+  live pages = Tiling(@dieline.sheet, @paper)
+
+  <section>
+    <h3>"Print it, and cut by hand"</h3>
+    <Tiles name="paper" label="Paper" items={Paper.all} chosen={@paper} on.choose={@paper = value}>
+      view tile(choice) { {choice.title} }
+    </Tiles>
+    <p id="page-count">
+      if @pages.tiles.size == 1 {
+        "It fits on one page of {editor.unit.show_size([@pages.page_width, @pages.page_height])}."
+      } else {
+        "It takes {@pages.tiles.size} pages, to trim and tape together."
+      }
+    </p>
+    <p>"Print at 100%, and check the ruler at the foot of the page."</p>
+    <button
+      class="primary"
+      on.click={download(pdf_file.write(@dieline, @paper, editor.unit), "pdf", "application/pdf")}
+    >
+      "Download PDF"
+    </button>
+  </section>
+}
+
+view ToCut() {
+  <section>
+    <h3>"Add artwork, or cut by machine"</h3>
+    <p>
+      "Cuts and creases are on separate layers, in millimeters. Try one carton before you cut many."
+    </p>
+    <div class="fields">
+      <button on.click={download(svg_file.write(@dieline), "svg", "image/svg+xml")}>
+        "Download SVG"
+      </button>
+      <button on.click={download(dxf_file.write(@dieline), "dxf", "image/vnd.dxf")}>
+        "Download DXF"
+      </button>
+    </div>
+  </section>
+}

@@ -1,0 +1,53 @@
+import test_tabs { css }
+import ./steps { enter, open_page }
+
+with test_tabs
+
+test "each file has the design on the screen, with a size that's only just been typed" {
+  tab = open_page()
+  tab.type("Width", "70")
+  tab.click("Get the pattern")
+  for kind in ["PDF", "SVG", "DXF"] { tab.click("Download {kind}") }
+  [pdf, svg, dxf] = tab.downloads() else panic("three files were asked for")
+  expect pdf.name == "carton-70x30x88mm.pdf"
+    and pdf.text().contains("73.000 -0.250 m 73.000 90.250 l S")
+  expect svg.name == "carton-70x30x88mm.svg" and svg.text().contains(`width="234.25mm"`)
+  expect dxf.name == "carton-70x30x88mm.dxf" and dxf.text().contains("\n10\n73\n20\n90.25\n")
+}
+
+test "the PDF has as many pages as the dialog says" {
+  tab = open_page()
+  enter(tab, "Width", "120")
+  enter(tab, "Height", "250")
+  tab.click("Get the pattern")
+  expect tab.texts(css("#page-count")) == ["It takes 4 pages, to trim and tape together."]
+  tab.click("Download PDF")
+  tab.click("One sheet")
+  expect tab.texts(css("#page-count")) == ["It fits on one page of 344.25 × 385.5 mm."]
+  tab.click("Download PDF")
+  expect tab.downloads()[0].text().contains("/Count 4 ")
+  expect tab.downloads()[1].text().contains("/Count 1 ")
+}
+
+test "a refused window is pointed out, and left out of the file until it fits" {
+  tab = open_page()
+  enter(tab, "Window width", "70")
+  tab.click("Get the pattern")
+  expect tab.has_text(css("dialog"), "The window won’t be cut.")
+  tab.click("Download DXF")
+  tab.click(css("dialog button", text: "Make it fit"))
+  tab.click("Download DXF")
+  expect tab.downloads().map(it => it.text().split_text("POLYLINE\n8\nCUT").list().size - 1)
+    == [1, 2]
+}
+
+test "the guides can be left out, which keeps the creases" {
+  tab = open_page()
+  tab.click("Get the pattern")
+  tab.click("Download DXF")
+  tab.click("Mark the glue areas and upright arrows")
+  tab.click("Download DXF")
+  layers =
+    tab.downloads().map(file => ["CREASE", "GLUE", "UPRIGHT"].count(it => file.text().contains(it)))
+  expect layers == [3, 1]
+}
