@@ -1,20 +1,37 @@
-import icons { Icon }
+import widgets/shortcuts { Command }
+import widgets/tooltips { Tooltips }
 import ./editor
-import ./ui/downloads { Downloads }
 import ./ui/flat_pattern { FlatPattern }
+import ./ui/masthead { Masthead }
 import ./ui/preview { Preview }
 import ./ui/settings { Settings }
 
+type Action = undo | redo | cancel_drag
+
+const commands = [
+  Command { id: Action.undo, label: "Undo", keys: "mod+z" },
+  Command { id: Action.redo, label: "Redo", keys: "mod+shift+z" },
+  Command { id: Action.cancel_drag, label: "Put the window back", keys: "escape" },
+]
+
+fn run(chosen: Action) {
+  match chosen {
+    :undo => editor.undo()
+    :redo => editor.redo()
+    :cancel_drag => editor.cancel_drag()
+  }
+}
+
 view Page() {
-  <div class="app" on.keydown.escape={editor.cancel_drag()}>
-    <header class="masthead">
-      <h1><Icon name={icons.package_open}/>"Folding Carton Maker"</h1>
-      <Downloads/>
-    </header>
+  var listener = shortcuts.Listener()
+
+  <div class="app" on.keydown={if @listener.press(event, commands) is some(chosen) { run(chosen) }}>
+    <Masthead/>
     <main>
       <Settings/>
       <FlatPattern/>
       <Preview/>
     </main>
+    <Tooltips/>
   </div>
 }

@@ -1,4 +1,6 @@
-// The design that's being worked on.
+// The design that's being worked on, which the browser keeps between visits.
+import storage
+import extra/undo { History }
 import ./carton/carton { Carton }
 import ./carton/design { Design }
 import ./carton/dragging { Grip }
@@ -8,12 +10,20 @@ import ./units { Unit }
 // How far the window has been dragged. That only counts once it's let go.
 data Drag { grip: Grip, right: Microns, up: Microns }
 
-var settled = Design { wants_window: true }
 var drag: Drag? = none
+var history = History<Design>.new()
 
-pub var unit = Unit.millimeters
-pub live design = with_drag(@settled, @drag)
+// Undo mustn't take back what was done in another tab.
+live saved =
+  storage.slot("design", Design { wants_window: true }, on.outside_change: @history.clear())
+
+live saved_unit = storage.slot("unit", Unit.millimeters)
+
+pub live unit = @saved_unit.value
+pub live design = with_drag(@saved.value, @drag)
 pub live carton = Carton(@design)
+pub live can_undo = @history.can_undo()
+pub live can_redo = @history.can_redo()
 
 fn with_drag(start: Design, drag: Drag?) -> Design {
   Drag { grip, right, up } = drag else return start
@@ -23,12 +33,24 @@ fn with_drag(start: Design, drag: Drag?) -> Design {
 
 pub fn change(make_change: fn(edit Design)) {
   cancel_drag()
-  var changed = @settled
-  make_change(edit changed)
-  @settled = changed
+  var changed = copy @saved.value
+  @history.change(edit changed, make_change)
+  @saved.set(changed)
 }
 
-pub fn use_unit(chosen: Unit) { @unit = chosen }
+pub fn undo() {
+  cancel_drag()
+  var changed = copy @saved.value
+  if @history.undo(edit changed) { @saved.set(changed) }
+}
+
+pub fn redo() {
+  cancel_drag()
+  var changed = copy @saved.value
+  if @history.redo(edit changed) { @saved.set(changed) }
+}
+
+pub fn use_unit(chosen: Unit) { @saved_unit.set(chosen) }
 
 pub fn grab_window(grip: Grip) { @drag = Drag { grip, right: 0, up: 0 } }
 

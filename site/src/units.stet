@@ -1,10 +1,13 @@
 // Lengths as people write and read them.
+import json { Json }
 import ./carton/geometry { Microns }
 
 pub table Unit | symbol: Str | microns: Int | places: u8 {
   millimeters  | "mm"        | 1000         | 2
   inches       | "in"        | 25_400       | 3
 }
+
+pub Unit is Json
 
 const suffixes = [("mm", 1000), ("cm", 10_000), ("in", 25_400), ("\"", 25_400)]
 

@@ -1,4 +1,5 @@
 // Everything that a person chooses. The rest of the carton is worked out from this.
+import json { Json }
 import ./geometry { mm }
 
 pub const shortest_side = 10 * mm
@@ -78,6 +79,8 @@ pub data Design {
   wants_window: Bool = false,
   window: WindowPlan = WindowPlan {},
 }
+
+pub Design is Json
 
 pub fn Wall.is_side(self) -> Bool { self is :left | :right }
 

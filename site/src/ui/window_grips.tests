@@ -88,3 +88,12 @@ test "a finger drags it too, and a touch that's interrupted changes nothing" {
   tab.cancel_touch()
   expect shift(tab) == ("0", "-12")
 }
+
+test "a whole drag is one step to undo" {
+  tab = open_page()
+  hold = grab(tab, "#window")
+  for right in [3.0, 5.0, 7.0] { pull(tab, hold, right, 0.0) }
+  tab.pointer_up()
+  tab.click("Undo")
+  expect shift(tab) == ("0", "-12") and tab.is_disabled("Undo")
+}

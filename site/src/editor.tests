@@ -1,0 +1,53 @@
+import test_tabs
+import ./ui/steps { enter, figures, open_page }
+
+with test_tabs
+
+test "the design and the unit outlast a reload" {
+  tab = open_page()
+  enter(tab, "Depth", "48.8")
+  tab.click("Snap lock")
+  tab.click("Window")
+  tab.click("in")
+  tab.reload()
+  expect figures(tab)[0] == "2.52 × 2 × 3.543 in"
+  expect tab.is_checked("Snap lock") and not tab.is_checked("Window")
+}
+
+test "Undo and Redo go a change at a time" {
+  tab = open_page()
+  enter(tab, "Width", "70")
+  tab.click("E-flute")
+  tab.press("ctrl+z")
+  expect tab.value("Thickness") == "0.5" and tab.is_checked("Kraft") and tab.value("Width") == "70"
+  tab.click("Undo")
+  expect tab.value("Width") == "62" and tab.is_disabled("Undo")
+  tab.click("Redo")
+  tab.press("ctrl+shift+z")
+  expect tab.value("Width") == "70" and tab.value("Thickness") == "1.5" and tab.is_disabled("Redo")
+}
+
+test "two tabs work on one design, and neither undoes the other's change" {
+  (first, second) = (open_page(), open_page())
+  enter(first, "Width", "70")
+  enter(second, "Depth", "40")
+  expect figures(first)[0] == "72 × 42 × 90 mm" and figures(second) == figures(first)
+  expect first.is_disabled("Undo") and second.is_enabled("Undo")
+}
+
+test "a saved design that's out of range gives way to the sample" {
+  tab = open_page()
+  tab.store(:local, "design", `{"width":20000}`)
+  expect tab.value("Width") == "20"
+  tab.store(:local, "design", `{"width":2}`)
+  tab.reload()
+  expect tab.value("Width") == "62"
+}
+
+test "the page goes on working when nothing can be saved" {
+  tab = open_page()
+  tab.set_storage_full(true)
+  enter(tab, "Width", "70")
+  enter(tab, "Depth", "40")
+  expect figures(tab)[0] == "72 × 42 × 90 mm"
+}

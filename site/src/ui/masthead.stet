@@ -1,0 +1,30 @@
+import icons { Icon }
+import ../editor
+import ./downloads { Downloads }
+
+pub view Masthead() {
+  <header class="masthead">
+    <h1><Icon name={icons.package_open}/>"Folding Carton Maker"</h1>
+    <div class="tools">
+      <button
+        class="ghost icon"
+        aria-label="Undo"
+        data-tip="Undo"
+        disabled={not editor.can_undo}
+        on.click={editor.undo()}
+      >
+        <Icon name={icons.undo_2}/>
+      </button>
+      <button
+        class="ghost icon"
+        aria-label="Redo"
+        data-tip="Redo"
+        disabled={not editor.can_redo}
+        on.click={editor.redo()}
+      >
+        <Icon name={icons.redo_2}/>
+      </button>
+    </div>
+    <Downloads/>
+  </header>
+}
