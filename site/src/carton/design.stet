@@ -2,6 +2,7 @@
 import json { Json }
 import ./geometry { mm }
 
+pub const longest_name = 120
 pub const shortest_side = 10 * mm
 pub const longest_side = 400 * mm
 pub const thinnest_board = 200
@@ -10,6 +11,7 @@ pub const most_clearance = 5 * mm
 pub const smallest_window = 5 * mm
 pub const farthest_offset = 400 * mm
 
+pub type Name = Text where it.size <= longest_name
 pub type Side = Int where shortest_side <= it <= longest_side
 pub type Thickness = Int where thinnest_board <= it <= thickest_board
 pub type Clearance = Int where 0 <= it <= most_clearance
@@ -64,6 +66,8 @@ pub data WindowPlan {
 }
 
 pub data Design {
+  // This is lettered on the preview, and isn't part of the pattern.
+  name: Name = "Lavender Soap",
   // These three measure the product, and not the carton.
   width: Side = 62 * mm,
   depth: Side = 30 * mm,

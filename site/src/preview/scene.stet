@@ -4,7 +4,8 @@ import extra/space { Bounds, Pose }
 import ../carton/carton { Carton }
 import ../carton/cuts
 import ../carton/design { Design }
-import ../carton/geometry { Point, Segment }
+import ../carton/dieline
+import ../carton/geometry { Point, Segment, to_mm }
 import ../carton/pattern { Panel }
 import ./assembly
 import ./camera { Camera }
@@ -13,10 +14,14 @@ import ./folding { Spot, on_sheet }
 
 // The picture runs this far each way from its middle.
 pub const half_size = 300.0
+pub const font_size = 20.0
 
 // `light` is from 0, in full shade, to 1.
 pub data Shape { paint: Paint, path: Text, light: F64 }
-pub data Scene { shadow: Text, shapes: List<Shape>, product_opacity: F64 }
+
+// `lettering` places the product's name, if the front can be seen. It's an SVG transform, for text
+// that's centered on the origin and has the size `font_size`.
+pub data Scene { shadow: Text, shapes: List<Shape>, product_opacity: F64, lettering: Text? }
 
 // A camera that's aimed at the carton, and far enough back to take in all of it.
 data Lens { camera: Camera, center: Spot, radius: F64 }
@@ -54,6 +59,7 @@ pub fn Scene.new(carton: Carton, progress: F64, camera: Camera) -> Scene {
     shadow: shadow(whole, lens),
     shapes: depth.far_to_near(faces).flat_map(face => shapes_of(face, lens)),
     product_opacity: min(1.0, 8.0 * arrival),
+    lettering: lettering(carton, lens),
   }
 }
 
@@ -122,6 +128,36 @@ fn shapes_of(face: Face, lens: Lens) -> List<Shape> {
   lamp = vec3(-0.45, 0.7, 0.55).normalize_or_zero()
   light = (1.0 + face.normal.dot(lamp)) / 2.0
   face.patches.map(patch => Shape { paint: patch.paint, path: lens.path(patch.rings), light })
+}
+
+// Everything folds away behind the front, so nothing can hide the lettering on it.
+fn lettering(carton: Carton, lens: Lens) -> Text? {
+  front = try carton.pattern.panels.first_where(panel => panel.part == :wall(:front))
+  room = dieline.free_board(carton, front)
+  middle = on_sheet(room.center())
+  if not lens.faces(lens.sees(middle), lens.camera.sees(vec3(0.0, 0.0, 1.0))) { return none }
+
+  size =
+    min(to_mm(room.height()) / 2.0, to_mm(room.width()) / max(5.0, ems(carton.design.name) + 1.0))
+  step = size / font_size
+  [origin, right, down] = [
+    middle,
+    middle + vec3(step, 0.0, 0.0),
+    middle - vec3(0.0, step, 0.0),
+  ].map(spot => lens.project(lens.sees(spot))) else return none
+  columns =
+    [right - origin, down - origin, origin].map(it => "{it.x.to_fixed(3)} {it.y.to_fixed(3)}")
+  "matrix({columns.join(" ")})"
+}
+
+// A generous guess at the width of some text, as a multiple of its size.
+fn ems(text: Str) -> F64 {
+  var width = 0.0
+  for letter in text.chars {
+    width += if letter is 'a'..='z' | ' ' { 0.55 } else { 1.0 }
+  }
+
+  width
 }
 
 // The patch of floor under the carton, unless that's seen from below.

@@ -2,7 +2,7 @@ import ../carton/design { Board }
 import ../editor
 import ../player
 import ../preview/depth { Paint }
-import ../preview/scene { Scene, half_size }
+import ../preview/scene { Scene, font_size, half_size }
 
 // A hue, a saturation and a lightness, in full light.
 table color(paint: Paint, board: Board) -> (Int, Int, F64) {
@@ -32,6 +32,9 @@ pub view Picture() {
         style.color="hsl({hue} {saturation}% {lightness * (0.64 + 0.38 * shape.light)}%)"
         opacity={if shape.paint == :product { @scene.product_opacity } else { 1.0 }}
       />
+    }
+    if @scene.lettering is some(placing) {
+      <text class="lettering" transform={placing} font-size={font_size}>{editor.design.name}</text>
     }
   </svg>
 }

@@ -1,5 +1,5 @@
 import test_tabs { BrowserTab, css, open_blank_tab, wait }
-import ./steps { open_page }
+import ./steps { enter, open_page }
 
 with test_tabs
 
@@ -70,4 +70,13 @@ test "someone who asks for less motion gets the closed carton, at rest" {
   tab.set_reduced_motion(true)
   tab.visit("/")
   expect caption(tab) == "Ready for the shelf." and tab.is_visible("Fold it")
+}
+
+test "the product's name is on the front, and can't be seen from behind" {
+  tab = open_page()
+  tab.type(slider, "100")
+  enter(tab, "Product name", " Oat & Honey ")
+  expect tab.texts(css(".lettering")) == ["Oat & Honey"]
+  for _ in 0..8 { tab.press_in(css("#stage"), "left") }
+  expect tab.texts(css(".lettering")).is_empty()
 }

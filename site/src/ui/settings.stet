@@ -1,5 +1,5 @@
 import ../carton/design {
-  Board, longest_side, most_clearance, shortest_side, thickest_board, thinnest_board,
+  Board, longest_name, longest_side, most_clearance, shortest_side, thickest_board, thinnest_board,
 }
 import ../editor
 import ../units { Unit }
@@ -30,6 +30,13 @@ view Product() {
         }
       </div>
     </header>
+    <input
+      aria-label="Product name"
+      placeholder="A name for the preview"
+      maxlength="30"
+      value={editor.design.name}
+      on.change={editor.change(it => it.name = value.trim().first_bytes(longest_name))}
+    />
     <div class="fields three">
       <SideField
         label="Width"
