@@ -11,18 +11,6 @@
 
 .app { min-height: 100dvh; display: grid; grid-template: auto minmax(0, 1fr) / minmax(0, 1fr); background: var(--desk) }
 
-.masthead {
-  display: flex;
-  align-items: center;
-  gap: 0.25rem;
-  padding: 0.625rem 1.25rem;
-  border-bottom: 1px solid var(--border);
-  background: var(--background);
-}
-
-.masthead h1 { display: flex; align-items: center; gap: 0.5rem; margin: 0 auto 0 0; font-size: 1.25rem }
-.masthead h1 svg { color: var(--primary-text) }
-
 main { display: grid; grid-template-columns: minmax(0, 1fr) }
 
 .settings { background: var(--background); border-right: 1px solid var(--border) }
@@ -37,7 +25,8 @@ main { display: grid; grid-template-columns: minmax(0, 1fr) }
 
 .pane {
   display: grid;
-  grid-template: auto minmax(0, 1fr) / minmax(0, 1fr);
+  grid-template: auto 24rem auto / minmax(0, 1fr);
+  align-content: start;
   gap: 0.75rem;
   padding: 1rem;
 }
@@ -46,11 +35,22 @@ main { display: grid; grid-template-columns: minmax(0, 1fr) }
 .pane h2 { margin: 0; font-size: 1.125rem; white-space: nowrap }
 .pane > header p { margin: 0; font-size: 0.8125rem; color: var(--muted-foreground) }
 
-@media (min-width: 1100px) {
-  .app { height: 100dvh }
-  main { grid-template: auto minmax(0, 1fr) auto / 21rem minmax(0, 4fr) minmax(0, 3fr) }
+/* On a phone, the carton comes first, then its settings, and then the pattern. */
+@media (width < 720px) {
+  .pane:last-child { order: -1; grid-template-rows: auto 18rem auto }
+  .settings { border-block: 1px solid var(--border); border-right: 0 }
+}
+
+@media (720px <= width < 1100px) {
+  main { grid-template: auto 1fr / 21rem minmax(0, 1fr) }
+  .settings { grid-row: 1 / -1 }
+}
+
+@media (width >= 1100px) {
+  .app { height: 100dvh; min-height: 34rem }
+  main { grid-template: auto minmax(0, 1fr) auto / 22rem minmax(0, 4fr) minmax(0, 3fr) }
   main > * { grid-row: 1 / -1 }
   .pane { grid-template-rows: subgrid }
-  .pane + .pane { padding-left: 0 }
+  .pane + .pane { padding-left: 0.25rem }
   .settings { overflow-y: auto }
 }

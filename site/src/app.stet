@@ -1,4 +1,5 @@
 import widgets/shortcuts { Command }
+import widgets/toasts { ToastList }
 import widgets/tooltips { Tooltips }
 import ./editor
 import ./ui/flat_pattern { FlatPattern }
@@ -33,5 +34,6 @@ view Page() {
       <Preview/>
     </main>
     <Tooltips/>
+    <ToastList/>
   </div>
 }

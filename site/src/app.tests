@@ -9,3 +9,18 @@ test "the first screen shows a soap carton's pattern and its sizes" {
   expect tab.count(css("#pattern .crease")) == 12 and tab.count(css("#pattern .arrow")) == 13
   expect tab.count(css("#pattern .cut")) == 2 and tab.count(css("#pattern .glue")) == 2
 }
+
+test "the page fits a phone, a tablet and a laptop" {
+  tab = open_tab("/")
+  for width in [340, 800, 1100] {
+    tab.resize(width, 800)
+    expect not tab.overflows_horizontally(css("html"))
+  }
+}
+
+test "nothing that's clicked or typed at random breaks the page" {
+  set_time_limit(120s)
+  tab = open_tab("/")
+  tab.set_frame_rate(2)
+  tab.run_random_steps(60)
+}

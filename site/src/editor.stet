@@ -5,6 +5,7 @@ import ./carton/carton { Carton }
 import ./carton/design { Design }
 import ./carton/dragging { Grip }
 import ./carton/geometry { Microns }
+import ./examples
 import ./units { Unit }
 
 // How far the window has been dragged. That only counts once it's let go.
@@ -14,8 +15,7 @@ var drag: Drag? = none
 var history = History<Design>.new()
 
 // Undo mustn't take back what was done in another tab.
-live saved =
-  storage.slot("design", Design { wants_window: true }, on.outside_change: @history.clear())
+live saved = storage.slot("design", examples.soap, on.outside_change: @history.clear())
 
 live saved_unit = storage.slot("unit", Unit.millimeters)
 

@@ -12,9 +12,7 @@ pub var folds_as_turned = false
 // The carton turns by itself as it folds, until someone takes hold of it.
 var is_touring = false
 
-task opening_show {
-  if not Window.matches_media("(prefers-reduced-motion: reduce)") { play() }
-}
+task opening_show { replay() }
 
 task advance {
   run while @is_playing
@@ -45,6 +43,12 @@ pub fn play() {
   if @progress >= 1.0 { @progress = 0.0 }
   @is_playing = true
   @is_touring = true
+}
+
+// Shows off a new carton from the start, unless the person has asked for less motion.
+pub fn replay() {
+  fold_to(1.0)
+  if not Window.matches_media("(prefers-reduced-motion: reduce)") { play() }
 }
 
 pub fn pause() { @is_playing = false }

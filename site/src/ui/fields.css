@@ -1,6 +1,6 @@
 .length { gap: 0.125rem; min-width: 0; font-size: 0.75rem; font-weight: 500 }
-.length .input { min-width: 0; gap: 0.125rem; padding-inline: 0.5rem }
-.length input { width: 100%; min-width: 0; font-size: 0.9375rem; font-variant-numeric: tabular-nums }
+.length .input { min-width: 0; gap: 0; padding-inline: 0 0.5rem }
+.length input { width: 100%; min-width: 0; padding-inline: 0.625rem 0; font-size: 1rem; font-variant-numeric: tabular-nums }
 .unit { color: var(--muted-foreground); font-size: 0.75rem }
 
 /* A message goes under its whole row of fields. */

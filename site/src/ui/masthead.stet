@@ -1,10 +1,27 @@
 import icons { Icon }
 import ../editor
+import ../examples
+import ../player
 import ./downloads { Downloads }
+import ./sharing { CopyLink }
 
 pub view Masthead() {
   <header class="masthead">
     <h1><Icon name={icons.package_open}/>"Folding Carton Maker"</h1>
+    <div class="examples" role="group" aria-label="Examples">
+      <span>"Start from"</span>
+      for (title, example) in examples.all key title {
+        <button
+          class="small"
+          on.click={
+            editor.change(it => it = copy example)
+            player.replay()
+          }
+        >
+          {title}
+        </button>
+      }
+    </div>
     <div class="tools">
       <button
         class="ghost icon"
@@ -24,6 +41,7 @@ pub view Masthead() {
       >
         <Icon name={icons.redo_2}/>
       </button>
+      <CopyLink/>
     </div>
     <Downloads/>
   </header>
