@@ -35,9 +35,11 @@ fn lines(dieline: Dieline) -> List<Text> {
   commands + dieline.labels.map(label => pdf.stroke(label.arrow()))
 }
 
-// Helvetica's letters are about half as wide as its size, which is near enough to center a word.
+// Helvetica's letters are about half as wide as its size, and an "m" is twice that. That's near
+// enough to center a word.
 fn label_text(label: Label) -> Text {
-  start = Point { x: -label.size * label.text.size * 23 / 100, y: 0 }
+  letters = label.text.size + label.text.bytes.count(letter => letter == 'm')
+  start = Point { x: -label.size * letters * 23 / 100, y: 0 }
   pdf.group([
     pdf.transform(label.baseline(), label.upright),
     pdf.text(label.text, start, label.size),

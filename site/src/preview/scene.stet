@@ -137,16 +137,12 @@ fn lettering(carton: Carton, lens: Lens) -> Text? {
   middle = on_sheet(room.center())
   if not lens.faces(lens.sees(middle), lens.camera.sees(vec3(0.0, 0.0, 1.0))) { return none }
 
-  size =
-    min(to_mm(room.height()) / 2.0, to_mm(room.width()) / max(5.0, ems(carton.design.name) + 1.0))
-  step = size / font_size
-  [origin, right, down] = [
-    middle,
-    middle + vec3(step, 0.0, 0.0),
-    middle - vec3(0.0, step, 0.0),
-  ].map(spot => lens.project(lens.sees(spot))) else return none
-  columns =
-    [right - origin, down - origin, origin].map(it => "{it.x.to_fixed(3)} {it.y.to_fixed(3)}")
+  widest = to_mm(room.width()) / max(5.0, ems(carton.design.name) + 1.0)
+  step = min(widest, to_mm(room.height()) / 2.0) / font_size
+  origin = lens.project(lens.sees(middle))
+  right = lens.project(lens.sees(middle + vec3(step, 0.0, 0.0))) - origin
+  down = lens.project(lens.sees(middle - vec3(0.0, step, 0.0))) - origin
+  columns = [right, down, origin].map(it => "{it.x.to_fixed(3)} {it.y.to_fixed(3)}")
   "matrix({columns.join(" ")})"
 }
 

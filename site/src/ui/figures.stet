@@ -9,7 +9,10 @@ pub view Figures() {
       <dt>"Room inside"</dt><dd>{editor.unit.show_size(layout.inside_size(editor.design))}</dd>
     </div>
     <div>
-      <dt>"Closed carton"</dt><dd>{editor.unit.show_size(layout.outside_size(editor.design))}</dd>
+      <dt>
+        if editor.design.has_hang_tab { "Closed, without its tab" } else { "Closed carton" }
+      </dt>
+      <dd>{editor.unit.show_size(layout.outside_size(editor.design))}</dd>
     </div>
     <div>
       <dt>"Board needed"</dt><dd>{editor.unit.show_size([@sheet.width(), @sheet.height()])}</dd>

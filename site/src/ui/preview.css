@@ -4,7 +4,7 @@
   min-height: 0;
   border-radius: var(--radius);
   overflow: hidden;
-  background: radial-gradient(circle at 45% 35%, light-dark(#f4f1e8, #4a504b), light-dark(#d5dbd0, #242826) 85%);
+  background: radial-gradient(circle at 45% 35%, light-dark(#dfe8e0, #4a504b), light-dark(#aec2b7, #242826) 85%);
   cursor: grab;
   touch-action: none;
   user-select: none;

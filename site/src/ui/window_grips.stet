@@ -10,6 +10,7 @@ pub view WindowGrips(frame: Rect) {
   live area = windows.area(editor.design)
 
   <g class="grips" class.refused={editor.carton.window is :refused(_)}>
+    <path class="extent" d={svg.ring(@area.corners())}/>
     <Handle grip={:body} frame={frame}>
       <path id="window" d={svg.ring(windows.outline(editor.design.window.shape, @area))}/>
     </Handle>
