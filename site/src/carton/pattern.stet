@@ -54,6 +54,10 @@ spec fn crease_is_right(panel: Panel, other: Panel) -> Bool {
 }
 
 pub fn Pattern.new(design: Design) -> Pattern {
+  claim every part: Part {
+    has_part(design, part) == result.panels.any(it => it.part == part)
+  }
+
   var panels = List<Panel>()
   for at, part in all_parts {
     invariant every panel in panels { is_laid_out(design, panel) and position(panel.part) < at }

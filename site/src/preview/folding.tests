@@ -91,6 +91,12 @@ fn posed(slab: Slab, points: [Point]) -> Bounds<F64> {
   Bounds.from_points(points.map(point => slab.pose.transform_point(on_sheet(point))))
 }
 
+test "the seam doesn't share the right wall's plane, as it once did" {
+  design = Design { thickness: 1000 }
+  gap = slab(design, :wall(:right)).solid.center().x - slab(design, :seam).solid.center().x
+  expect (gap - 1.0).abs() < rounding
+}
+
 test "a tuck presses on the wall, or on the tab's liner" (any_design: Design) {
   design = Design { ..any_design, top: :tuck }
   tuck = slab(design, :tuck(:top)).solid
