@@ -36,7 +36,7 @@ task advance {
 // The tour goes once round the carton, and dips to watch the bottom being closed.
 fn tour_stop() -> Camera {
   is_below = assembly.step_at(editor.design, @progress) is :flaps(:bottom, _)
-  Camera {}.turned(-tau * @progress, if is_below { -0.9 } else { 0.0 })
+  Camera {}.turned(tau * assembly.eased(@progress), if is_below { -0.9 } else { 0.0 })
 }
 
 pub fn play() {

@@ -25,13 +25,15 @@ fn Step.seconds(self) -> F64 {
 
 pub fn total_seconds(design: Design) -> F64 { steps(design).sum(step => step.seconds()) }
 
-// How much of a step is done, from 0 to 1. It starts and stops gently.
+// How much of a step is done, from 0 to 1.
 pub fn done(design: Design, step: Step, progress: F64) -> F64 {
   all = steps(design)
   start = all[..all.find(step) else panic("this design has no such step")].sum(it => it.seconds())
-  fraction = ((progress * total_seconds(design) - start) / step.seconds()).clamp(0.0, 1.0)
-  fraction * fraction * (3.0 - 2.0 * fraction)
+  eased(((progress * total_seconds(design) - start) / step.seconds()).clamp(0.0, 1.0))
 }
+
+// Makes a movement from 0 to 1 start and stop gently.
+pub fn eased(fraction: F64) -> F64 { fraction * fraction * (3.0 - 2.0 * fraction) }
 
 fn index_at(design: Design, progress: F64) -> Size {
   steps(design).find_last_where(step => done(design, step, progress) > 0.0) else 0

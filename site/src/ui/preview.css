@@ -11,7 +11,17 @@
 }
 
 #stage:active { cursor: grabbing }
-.caption { position: relative; margin: 0; padding: 0.75rem 0.5rem; font-size: 0.875rem; text-align: center }
+
+/* There's always room for two lines, so that the carton doesn't jump when a caption wraps. */
+.caption {
+  position: relative;
+  min-height: 3.25rem;
+  margin: 0 0.5rem;
+  align-content: center;
+  font-size: 0.875rem;
+  text-align: center;
+}
+
 .controls { display: grid; grid-template-columns: 6.5rem 1fr; align-items: center; align-content: start; gap: 0.75rem }
 .controls input { width: 100% }
 .option { grid-column: 1 / -1 }
