@@ -24,3 +24,9 @@ test "nothing that's clicked or typed at random breaks the page" {
   tab.set_frame_rate(2)
   tab.run_random_steps(60)
 }
+
+test "the glue is on the seam's printed side, and lands on the reverse of the right wall" {
+  tab = open_tab("/")
+  expect tab.attribute(css(".glue:not(.reverse)"), "d") == "M-10.5 -86L-10.5 -4L-0.5 -4L-0.5 -86Z"
+  expect tab.attribute(css(".glue.reverse"), "d") == "M184.75 -90L184.75 0L196.75 0L196.75 -90Z"
+}

@@ -144,3 +144,22 @@ test "each arrow points up, or back on the top, or forward on the bottom" {
     }
   }
 }
+
+test "a tab's liner lands just where the back is marked" (any_design: Design) {
+  design = Design { ..any_design, has_hang_tab: true }
+  (back, liner) = (slab(design, :wall(:back)), slab(design, :tab_liner).solid)
+  marked = posed(back, back.panel.glue?.area.corners() else [])
+  expect (marked.low - liner.low).xy().length() < rounding
+  expect (marked.high - liner.high).xy().length() < rounding
+}
+
+test "nothing swings through the front on the way, which the lettering relies on" {
+  progress = F64(each(0..=40)) / 40.0
+  for design in every_style(Design {}) {
+    pattern = Pattern(design)
+    found = poses(design, pattern, progress)
+    for panel in pattern.panels {
+      expect panel.outline.all(it => found[panel.part].transform_point(on_sheet(it)).z < rounding)
+    }
+  }
+}
