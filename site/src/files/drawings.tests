@@ -1,0 +1,39 @@
+// What someone sees of a pattern, whichever file it's in. Each format's tests read one of these
+// back, and compare it with the dieline that the file was written from.
+import ../carton/carton { Carton }
+import ../carton/design { Design }
+import ../carton/dieline { Dieline }
+import ../carton/geometry { Direction, Point }
+import ../carton/windows
+
+pub data Words { text: Text, baseline: Point, upright: Direction }
+
+pub data Drawing {
+  cuts: List<List<Point>> = [],
+  creases: List<List<Point>> = [],
+  glue: List<List<Point>> = [],
+  reverse_glue: List<List<Point>> = [],
+  arrows: List<List<Point>> = [],
+  names: List<Words> = [],
+}
+
+pub fn drawing_of(dieline: Dieline) -> Drawing {
+  Drawing {
+    cuts: dieline.cuts,
+    creases: dieline.creases.map(it => [it.from, it.to].list()),
+    glue: dieline.glue.filter(it => not it.is_on_reverse).map(it => it.area.corners()),
+    reverse_glue: dieline.glue.filter(it => it.is_on_reverse).map(it => it.area.corners()),
+    arrows: dieline.labels.map(it => it.arrow()),
+    names: dieline.labels.map(it => Words {
+      text: it.text,
+      baseline: it.baseline(),
+      upright: it.upright,
+    }),
+  }
+}
+
+// A generated design's window is nearly always refused, so this gives it one that's cut.
+pub fn with_window(design: Design) -> Dieline {
+  window = windows.fitted(design, Carton(design).pattern) else design.window
+  Dieline(Carton(Design { ..design, wants_window: true, window }))
+}
