@@ -37,3 +37,19 @@ pub fn with_window(design: Design) -> Dieline {
   window = windows.fitted(design, Carton(design).pattern) else design.window
   Dieline(Carton(Design { ..design, wants_window: true, window }))
 }
+
+pub fn read_mm(number: Str) -> Int {
+  ((number.to_float() else panic("that isn't a number")) * 1000.0).round().to_int()
+    else panic("a length isn't finite")
+}
+
+// The way that the top of some text faces, once it's turned this far clockwise.
+pub fn facing(degrees: Int) -> Direction {
+  match degrees.floor_mod(360) {
+    0 => :up
+    90 => :right
+    180 => :down
+    270 => :left
+    else => panic("the text is askew")
+  }
+}

@@ -1,5 +1,6 @@
 import ../carton/carton { Carton }
 import ../carton/design { Design }
+import ./drawings { Drawing, Words, drawing_of, facing, read_mm, with_window }
 
 // The values that one code has, in every entity of one kind on one layer.
 fn values(file: Str, kind: Str, layer: Str, code: Str) -> List<Text> {
@@ -23,4 +24,59 @@ test "a sleeve's lines are on their layers, in millimeters" {
   expect values(file, "TEXT", "UPRIGHT", "1")
     == ["Front", "Left side", "Right side", "Back", "Seam"]
   expect file.ends_with("0\nENDSEC\n0\nEOF\n")
+}
+
+// An entity's values, by their codes.
+type Entity = Map<Int, Text>
+
+fn read_entities(file: Str) -> List<Entity> {
+  var all = List<Entity>()
+  for pair in file.lines().chunks(2) {
+    code = pair[0].to_int() else panic("that isn't a code")
+    if code == 0 { all.push(Map()) }
+    all[all.size - 1][code] = pair[1]
+  }
+
+  all
+}
+
+fn read_point(of: Entity, code: Int) -> Point {
+  Point { x: read_mm(of[code]), y: read_mm(of[code + 10]) }
+}
+
+fn read_drawing(file: Str) -> Drawing {
+  var seen = Drawing {}, points = List<Point>(), layer = "", is_closed = false
+  for it in read_entities(file) {
+    match it[0] {
+      "POLYLINE" => (points, layer, is_closed) = ([], it[8], it[70] == "1")
+      "VERTEX" if it[8] == layer => points.push(read_point(it, 10))
+      "SEQEND" => match (layer, is_closed) {
+        ("CUT", true) => seen.cuts.push(points)
+        ("CREASE", false) => seen.creases.push(points)
+        ("GLUE", true) => seen.glue.push(points)
+        ("GLUE_ON_REVERSE", true) => seen.reverse_glue.push(points)
+        ("UPRIGHT", false) => seen.arrows.push(points)
+        else => panic("a line doesn't belong on its layer")
+      }
+      // A DXF's angles go counterclockwise.
+      "TEXT" if it[8] == "UPRIGHT" => seen.names.push(Words {
+        text: it[1],
+        baseline: read_point(it, 11),
+        upright: facing(-(it[50].to_int() else panic("that isn't an angle"))),
+      })
+      "SECTION" | "ENDSEC" | "EOF" => {}
+      else => panic("an entity doesn't belong in the file")
+    }
+  }
+
+  seen
+}
+
+test "the file has all of the pattern, and nothing else" (design: Design) {
+  dieline = with_window(design)
+  expect read_drawing(write(dieline)) == drawing_of(dieline)
+}
+
+test "the header says that the units are millimeters" {
+  expect write(with_window(Design {})).contains("\n9\n$INSUNITS\n70\n4\n")
 }
