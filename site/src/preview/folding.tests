@@ -1,8 +1,9 @@
 // These fold the pattern shut as solid board, which checks the layout's allowances in another way
 // than they were worked out.
 import ../carton/cuts
+import ../carton/design { Wall }
 import ../carton/markings
-import ../carton/polygons { every_style }
+import ../carton/polygons { encloses, every_style }
 
 // A thickness that's an odd number of micrometers can't be halved exactly.
 const rounding = 0.002
@@ -162,4 +163,121 @@ test "nothing swings through the front on the way, which the lettering relies on
       expect panel.outline.all(it => found[panel.part].transform_point(on_sheet(it)).z < rounding)
     }
   }
+}
+
+fn microns(length: F64) -> Int {
+  (length * 1000.0).round().to_int() else panic("it isn't finite")
+}
+
+fn from_above(spot: Spot) -> Point { Point { x: microns(spot.x), y: microns(spot.z) } }
+
+// Some points of a flap, seen from above. One that slopes is pressed flat, as the product would.
+fn pressed_flat(flap: Slab, points: [Point]) -> List<Point> {
+  crease = flap.panel.crease else panic("a flap has no crease")
+  points.map(point => {
+    foot = flap.pose.transform_point(on_sheet(Point { ..point, y: crease.line.top }))
+    out = flap.pose.transform_point(on_sheet(point)) - foot
+    from_above(foot + vec3(out.x, 0.0, out.z).normalize_or_zero() * out.length())
+  })
+}
+
+fn plan_of(flap: Slab) -> List<Point> { pressed_flat(flap, flap.panel.outline) }
+
+fn flaps_at(slabs: [Slab], end: End) -> List<Slab> {
+  slabs.filter(it => it.panel.part is :flap(at, _) and at == end)
+}
+
+// A snap lock's flap 1 is trimmed on both sides to pass the seam, which leaves a chink on the left.
+fn is_beside_lock_slot(design: Design, space: Bounds<F64>, point: Point) -> Bool {
+  design.bottom == :snap_lock
+    and point.x < microns(space.low.x) + design.thickness
+    and point.y < microns(space.center().z)
+}
+
+// Flaps need play to swing past the walls, so that much is left out round the product's space.
+fn check_ends(design: Design) {
+  space = product_space(design).expand(to_mm(design.clearance - design.thickness / 2) - 0.25)
+  slabs = closed(design)
+  for (end, is_open) in [(End.top, design.top == :open), (End.bottom, design.bottom == :open)] {
+    flaps = flaps_at(slabs, end).map(plan_of)
+    for i in 0..=16 {
+      for j in 0..=16 {
+        point = from_above(space.low + space.size() * vec3(F64(i), 0.0, F64(j)) / 16.0)
+        if end == :bottom and is_beside_lock_slot(design, space, point) { continue }
+        expect flaps.any(flap => encloses(flap, point)) != is_open
+      }
+    }
+  }
+}
+
+test "an end that isn't open covers the product's space" (design: Design) { check_ends(design) }
+
+// Each flap's glue has another flap lying directly on all of it, on its printed side.
+fn check_seals(design: Design) {
+  slabs = closed(design)
+  for (end, is_sealed) in [
+    (End.top, design.top == :sealed),
+    (End.bottom, design.bottom == :sealed),
+  ] {
+    flaps = flaps_at(slabs, end)
+    expect flaps.any(it => it.panel.glue is not none) == is_sealed
+    for flap in flaps {
+      glue = flap.panel.glue else continue
+      level = flap.solid.center().y + to_mm(end.outward.y * design.thickness)
+      expect not glue.is_on_reverse
+      expect flaps.first_where(it => (it.solid.center().y - level).abs() < rounding) is some(cover)
+        and pressed_flat(flap, glue.area.corners()).all(it => encloses(plan_of(cover), it))
+    }
+  }
+}
+
+test "a glued end's outer flap is pressed on all of its glue" (design: Design) {
+  check_seals(design)
+}
+
+test "the ends are covered and sealed in every style, at the limits of size and thickness" {
+  size = Design {
+    width: each(10_000, 400_000),
+    depth: each(10_000, 400_000),
+    thickness: each(200, 2000),
+    clearance: 0,
+  }
+
+  for design in every_style(size) {
+    check_ends(design)
+    check_seals(design)
+  }
+}
+
+// The corners of a bottom flap that are farthest from its crease, seen from above.
+fn tips_of(flap: Slab) -> List<Point> {
+  pressed_flat(flap, flap.panel.outline.filter(it => it.y == flap.panel.bounds.bottom))
+}
+
+test "a snap lock's flaps catch on each other" (any_design: Design) {
+  design = Design { ..any_design, bottom: :snap_lock }
+  (first, last) = (slab(design, :flap(:bottom, :back)), slab(design, :flap(:bottom, :front)))
+  for wall in [Wall.left, Wall.right] {
+    side = slab(design, :flap(:bottom, wall))
+
+    // Flap 2 bears on one of flap 1's ears, and its tip goes inside where flap 1 has no board.
+    expect tips_of(first).any(it => encloses(plan_of(side), it))
+    expect not tips_of(side).any(it => encloses(plan_of(first), it))
+    expect tips_of(side).size == 2 and tips_of(side).all(it => encloses(plan_of(last), it))
+  }
+
+  // Flap 3's tongue goes through the slot, and on behind flap 1.
+  expect tips_of(last).size == 2 and tips_of(last).all(it => encloses(plan_of(first), it))
+}
+
+fn hole_of(slab: Slab) -> List<Spot> {
+  (slab.panel.hole else []).map(point => slab.pose.transform_point(on_sheet(point)))
+}
+
+test "a peg goes through all of a tab's hole, above the closed top" (any_design: Design) {
+  design = Design { ..any_design, has_hang_tab: true }
+  (back, liner) = (hole_of(slab(design, :wall(:back))), hole_of(slab(design, :tab_liner)))
+  expect back.size > 8 and back.all(a => liner.any(b => (a - b).xy().length() < rounding))
+  top = slab(design, :wall(:front)).solid.high.y + to_mm(design.thickness)
+  expect back.all(it => it.y > top + 5.0)
 }
