@@ -12,6 +12,8 @@ pub type Carton {
   pub readonly pattern: Pattern,
   pub readonly window: WindowState,
 }
+  // So all that's proved of the layout holds for the panels that are handed out.
+  claim @pattern.is_for(@design)
   claim (@window is :unwanted) == (not @design.wants_window)
   // A window that's cut keeps its margin from every crease, every glue area and its wall's edges.
   claim if @window is :cut(outline) {
@@ -29,6 +31,8 @@ pub type Carton {
   }
 
 pub fn Carton.new(design: Design) -> Carton {
+  claim result.design == design
+
   pattern = Pattern(design)
   window = window_for(design, pattern)
   Carton { design, pattern, window }

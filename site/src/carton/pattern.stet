@@ -53,14 +53,19 @@ spec fn crease_is_right(panel: Panel, other: Panel) -> Bool {
   }
 }
 
+// It has just the panels that a design needs, each where the layout puts it.
+pub spec fn Pattern.is_for(self, design: Design) -> Bool {
+  (every part: Part { has_part(design, part) == @panels.any(it => it.part == part) })
+    and every panel in @panels { is_laid_out(design, panel) and is_marked(design, panel) }
+}
+
 pub fn Pattern.new(design: Design) -> Pattern {
-  claim every part: Part {
-    has_part(design, part) == result.panels.any(it => it.part == part)
-  }
+  claim result.is_for(design)
 
   var panels = List<Panel>()
   for at, part in all_parts {
     invariant every panel in panels { is_laid_out(design, panel) and position(panel.part) < at }
+    invariant every panel in panels { is_marked(design, panel) }
     invariant every later in 0..panels.size {
       every earlier in 0..later { panels[earlier].part != panels[later].part }
     }
@@ -92,6 +97,11 @@ spec fn is_laid_out(design: Design, panel: Panel) -> Bool {
     and outlines.follows_creases(design, panel.part, panel.outline)
 }
 
+spec fn is_marked(design: Design, panel: Panel) -> Bool {
+  is_in_tab = design.has_hang_tab and panel.part is :wall(:back) | :tab_liner
+  panel.glue == markings.glue(design, panel.part) and (panel.hole is not none) == is_in_tab
+}
+
 spec fn fit_together(a: Panel, b: Panel) -> Bool {
   (a.part == b.part or are_separate(a, b)) and crease_is_right(a, b)
 }
@@ -110,7 +120,7 @@ fn crease_of(design: Design, part: Part) -> Crease? {
 
 fn panel_for(design: Design, part: Part) -> Panel {
   require has_part(design, part)
-  claim result.part == part and is_laid_out(design, result)
+  claim result.part == part and is_laid_out(design, result) and is_marked(design, result)
 
   Panel {
     part,
