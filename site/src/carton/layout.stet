@@ -72,6 +72,9 @@ pub fn face(design: Design, wall: Wall) -> Rect {
 
 // The rectangle that a part is cut from.
 pub fn bounds(design: Design, part: Part) -> Rect {
+  require has_part(design, part)
+  claim never panics
+
   match part {
     :wall(wall) => wall_bounds(design, wall)
     :seam => seam_bounds(design)
