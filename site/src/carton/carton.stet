@@ -32,6 +32,8 @@ pub type Carton {
 
 pub fn Carton.new(design: Design) -> Carton {
   claim result.design == design
+  claim never panics
+  claim terminates
 
   pattern = Pattern(design)
   window = window_for(design, pattern)
