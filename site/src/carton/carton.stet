@@ -1,9 +1,13 @@
 // A design together with its pattern, and what became of its window. Every picture and every file
 // is drawn from one of these.
+import ./curves { fills }
 import ./design { Design }
 import ./geometry { Point }
+import ./layout
+import ./outlines
+import ./parts
 import ./pattern { Panel, Pattern }
-import ./windows { Refusal, area, is_clear, is_in, margin }
+import ./windows { Refusal, area, is_clear, is_in, margin, misses_joints }
 
 pub type WindowState = unwanted | cut(outline: List<Point>) | refused(Refusal)
 
@@ -19,6 +23,17 @@ pub type Carton {
   claim if @window is :cut(outline) {
     is_clear(area(@design).grown(margin), @design, @pattern)
       and every point in outline { area(@design).holds(point) }
+  }
+  // It has the shape and the size that were asked for.
+  claim if @window is :cut(outline) {
+    outline == windows.outline(@design.window.shape, area(@design))
+      and fills(outline, area(@design))
+  }
+  // A refusal only says that a window comes near something if it crosses nothing at all.
+  claim if @window is :refused(why) { why.crosses != is_clear(area(@design), @design, @pattern) }
+  // One that would cross a crease or a glue area gets that as its reason, and not a lesser one.
+  claim if @window is :refused(why) and why.obstacle is :edge | :thumb_notch {
+    misses_joints(area(@design), @pattern)
   }
   // A window is only refused for something that's really in its way.
   claim if @window is :refused(why) {
@@ -46,7 +61,24 @@ fn window_for(design: Design, pattern: Pattern) -> WindowState {
   :cut(windows.outline(design.window.shape, area(design)))
 }
 
+pub spec fn Carton.has_hole(self, ring: List<Point>) -> Bool {
+  @window == :cut(ring) or any panel in @pattern.panels { panel.hole == ring }
+}
+
+pub fn Carton.holes(self) -> List<List<Point>> {
+  claim every ring: List<Point> { result.has(ring) == @has_hole(ring) }
+
+  prove parts.has_part(@design, :wall(@design.window.wall))
+  prove @pattern.panels.any(it => it.part == :wall(@design.window.wall))
+  @pattern.panels.flat_map(panel => @holes_in(panel))
+}
+
 pub fn Carton.holes_in(self, panel: Panel) -> List<List<Point>> {
+  spec has_window = panel.part == :wall(@design.window.wall)
+  claim every ring: List<Point> {
+    result.has(ring) == (panel.hole == ring or (has_window and @window == :cut(ring)))
+  }
+
   var holes = List<List<Point>>()
   if panel.hole is some(hole) { holes.push(hole) }
   if @window is :cut(outline) and panel.part == :wall(@design.window.wall) { holes.push(outline) }
@@ -58,5 +90,18 @@ pub proof fn a_window_never_cuts_a_joint(carton: Carton, knife: Point) {
   require carton.window is :cut(_) and area(carton.design).holds(knife)
   claim every panel in carton.pattern.panels {
     panel.crease?.line.holds(knife) != true and panel.glue?.area.holds(knife) != true
+  }
+}
+
+// This takes neither the margin nor the test for overlap from the code that it judges.
+pub proof fn a_window_keeps_its_distance(carton: Carton, knife: Point, spot: Point) {
+  require carton.window is :cut(_) and area(carton.design).holds(knife)
+  require (spot.x - knife.x).abs() < 4000 and (spot.y - knife.y).abs() < 4000
+
+  spec wall = carton.design.window.wall
+  claim layout.face(carton.design, wall).holds(spot)
+  claim outlines.thumb_notch(carton.design, wall)?.holds(spot) != true
+  claim every panel in carton.pattern.panels {
+    panel.crease?.line.holds(spot) != true and panel.glue?.area.holds(spot) != true
   }
 }

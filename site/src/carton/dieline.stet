@@ -23,17 +23,47 @@ pub data Dieline {
 }
 
 pub fn Dieline.new(carton: Carton) -> Dieline {
+  spec made = carton.pattern.panels
+  claim every panel in made { result.sheet.contains(panel.bounds) }
+
+  // It has the carton's creases and glue areas, and no others.
+  claim every line: Segment {
+    result.creases.has(line) == any panel in made { is_crease_of(panel, line) }
+  }
+
+  claim result.creases.size == made.count(panel => panel.crease is not none)
+  claim every glue: Glue {
+    result.glue.has(glue) == any panel in made { panel.glue == glue }
+  }
+
+  // The last cut goes round the pattern, and the others are just the carton's holes.
+  claim result.cuts.last() == cuts.contour(carton.pattern)
+  claim every ring: List<Point> {
+    result.cuts[..result.cuts.size - 1].has(ring) == carton.has_hole(ring)
+  }
+
+  // Each panel has its own arrow.
+  claim result.labels.size == made.size
+  claim every i in 0..made.size { result.labels[i].upright == markings.upright(made[i].part) }
+
   panels = carton.pattern.panels
   Dieline {
     sheet: carton.pattern.sheet(),
-    cuts: panels.flat_map(panel => carton.holes_in(panel)) + [cuts.contour(carton.pattern)],
+    cuts: carton.holes() + [cuts.contour(carton.pattern)],
     creases: panels.filter_map(panel => panel.crease?.line.diagonal()),
     glue: panels.filter_map(panel => panel.glue),
     labels: panels.map(panel => label_for(carton, panel)),
   }
 }
 
+spec fn is_crease_of(panel: Panel, line: Segment) -> Bool {
+  panel.crease?.line
+    == Rect { left: line.from.x, bottom: line.from.y, right: line.to.x, top: line.to.y }
+}
+
 fn label_for(carton: Carton, panel: Panel) -> Label {
+  claim result.upright == markings.upright(panel.part)
+
   text = names.name(carton.design, panel.part)
   upright = markings.upright(panel.part)
   room = free_board(carton, panel)

@@ -28,6 +28,12 @@ pub fn Rect.width(self) -> Microns { @right - @left }
 pub fn Rect.height(self) -> Microns { @top - @bottom }
 pub fn Rect.has_area(self) -> Bool { @left < @right and @bottom < @top }
 
+// No design has anything 10 m from the origin, and that near, no sum or product can overflow.
+pub fn Rect.is_in_reach(self) -> Bool {
+  reach = 10_000 * mm
+  -reach <= @left <= @right <= reach and -reach <= @bottom <= @top <= reach
+}
+
 pub fn Rect.center(self) -> Point {
   Point { x: @left + @width() / 2, y: @bottom + @height() / 2 }
 }

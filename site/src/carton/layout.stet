@@ -85,6 +85,9 @@ pub fn bounds(design: Design, part: Part) -> Rect {
 }
 
 pub fn shared_edge(design: Design, a: Part, b: Part) -> Rect {
+  require has_part(design, a) and has_part(design, b)
+  claim never panics
+
   bounds(design, a).intersection(bounds(design, b))
 }
 

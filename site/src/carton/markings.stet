@@ -3,7 +3,7 @@ import ./design { Design }
 import ./geometry { Direction, Rect, mm }
 import ./layout
 import ./outlines
-import ./parts { Part, flap_at }
+import ./parts { Part, flap_at, has_part }
 
 pub data Glue { area: Rect, is_on_reverse: Bool = false }
 
@@ -11,6 +11,9 @@ pub data Glue { area: Rect, is_on_reverse: Bool = false }
 const glue_margin = 1 * mm
 
 pub fn glue(design: Design, part: Part) -> Glue? {
+  require has_part(design, part)
+  claim never panics
+
   rect = layout.bounds(design, part)
   match part {
     :seam => Glue { area: seam_glue(rect) }

@@ -114,6 +114,9 @@ proof fn laid_out_panels_fit(design: Design, a: Panel, b: Panel) {
 }
 
 fn crease_of(design: Design, part: Part) -> Crease? {
+  require has_part(design, part)
+  claim never panics
+
   parent = try parent_of(design, part)
   Crease { parent, line: layout.shared_edge(design, part, parent) }
 }
@@ -144,6 +147,8 @@ fn hole_in(design: Design, part: Part) -> List<Point>? {
 
 // The smallest sheet that the pattern can be cut from, as it lies.
 pub fn Pattern.sheet(self) -> Rect {
+  claim every panel in @panels { result.contains(panel.bounds) }
+
   var sheet = @panels[0].bounds
   for panel in @panels { sheet = sheet.union(panel.bounds) }
   sheet

@@ -1,5 +1,5 @@
 // Where a window may go, and the shape that it's cut to.
-import ./curves
+import ./curves { fills }
 import ./design { Design, Offset, Shape, Wall, WindowPlan, WindowSide }
 import ./geometry { Microns, Point, Rect, mm }
 import ./layout
@@ -22,6 +22,9 @@ pub fn middle_of(design: Design, wall: Wall) -> Point {
 
 // The rectangle round the window that was asked for.
 pub fn area(design: Design) -> Rect {
+  claim result.right - result.left == design.window.width
+  claim result.top - result.bottom == design.window.height
+
   plan = design.window
   middle = middle_of(design, plan.wall)
   Rect.around(Point { x: middle.x + plan.across, y: middle.y + plan.up }, plan.width, plan.height)
@@ -38,6 +41,7 @@ pub fn refusal(design: Design, pattern: Pattern) -> Refusal? {
 fn obstacle_in(rect: Rect, design: Design, pattern: Pattern) -> Obstacle? {
   claim if result is some(obstacle) { is_in(obstacle, rect, design, pattern) }
   claim if result is none { is_clear(rect, design, pattern) }
+  claim if result is some(:edge | :thumb_notch) { misses_joints(rect, pattern) }
 
   for panel in pattern.panels {
     if panel.crease is some(crease) and crease.line.overlaps(rect) {
@@ -59,9 +63,13 @@ fn obstacle_in(rect: Rect, design: Design, pattern: Pattern) -> Obstacle? {
 pub spec fn is_clear(rect: Rect, design: Design, pattern: Pattern) -> Bool {
   layout.face(design, design.window.wall).contains(rect)
     and outlines.thumb_notch(design, design.window.wall)?.overlaps(rect) != true
-    and every panel in pattern.panels {
-      panel.crease?.line.overlaps(rect) != true and panel.glue?.area.overlaps(rect) != true
-    }
+    and misses_joints(rect, pattern)
+}
+
+pub spec fn misses_joints(rect: Rect, pattern: Pattern) -> Bool {
+  every panel in pattern.panels {
+    panel.crease?.line.overlaps(rect) != true and panel.glue?.area.overlaps(rect) != true
+  }
 }
 
 pub spec fn is_in(obstacle: Obstacle, rect: Rect, design: Design, pattern: Pattern) -> Bool {
@@ -118,8 +126,10 @@ fn free_room(design: Design, pattern: Pattern, wall: Wall) -> Rect {
 }
 
 pub fn outline(shape: Shape, rect: Rect) -> List<Point> {
-  require rect.width() >= mm and rect.height() >= mm
+  require rect.is_in_reach() and rect.width() >= mm and rect.height() >= mm
+  claim never panics
   claim every point in result { rect.holds(point) }
+  claim fills(result, rect)
 
   radius = min(3 * mm, min(rect.width(), rect.height()) / 4)
   foot = lower_corners(rect, radius)

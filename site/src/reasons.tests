@@ -1,0 +1,28 @@
+import ./carton/carton { Carton }
+import ./carton/design { WindowPlan }
+
+// Why a window of 10 mm is refused, this many millimeters above the middle of a 90 mm front.
+fn reason(up: i8, base: Design = Design {}, unit: Unit = :millimeters) -> Text? {
+  window = WindowPlan { width: 10_000, height: 10_000, up: Int(up) * 1000 }
+  design = Design { ..base, wants_window: true, window }
+  :refused(why) = Carton(design).window else return none
+  explain(why, design, unit)
+}
+
+test "a window that's moved up to the thumb notch comes near it, and then crosses it" {
+  expect reason(28) is none
+  expect reason(29)
+    == "It would come within 4 mm of the thumb notch, so the board between them would tear."
+  expect reason(33) == "It would cross the thumb notch, so the board between them would tear."
+}
+
+test "an open end has an edge, where a closed one has a crease" {
+  expect reason(-41, base: Design { bottom: :open })
+    == "It would cross the edge of the front, so its frame would be broken."
+  expect reason(-43, base: Design { bottom: :snap_lock })
+    == "It would cross the crease between the front and flap 3, so the fold would buckle."
+}
+
+test "the margin is given in the chosen unit" {
+  expect reason(29, unit: :inches)?.starts_with("It would come within 0.157 in of") == true
+}
