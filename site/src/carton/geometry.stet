@@ -120,3 +120,13 @@ pub proof fn overlap_is_never_missed(a: Rect, b: Rect, point: Point) {
     a.overlaps(b) and b.overlaps(a)
   }
 }
+
+// A crease is made by `intersection`, and so is the claim that no third panel lies along it.
+pub proof fn an_intersection_is_what_both_hold(a: Rect, b: Rect, point: Point) {
+  claim a.intersection(b).holds(point) == (a.holds(point) and b.holds(point))
+}
+
+// `contains` both keeps a window on its wall, and says that it's there.
+pub proof fn containing_leaves_no_point_out(outer: Rect, inner: Rect, point: Point) {
+  claim if outer.contains(inner) and inner.holds(point) { outer.holds(point) }
+}

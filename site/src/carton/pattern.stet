@@ -1,6 +1,6 @@
 // The flat pattern, and the rules that every pattern keeps.
 import ./design { Design }
-import ./geometry { Point, Rect, has_edge_along }
+import ./geometry { Point, Rect, has_edge_along, mm }
 import ./layout
 import ./markings { Glue }
 import ./outlines
@@ -99,7 +99,16 @@ spec fn is_laid_out(design: Design, panel: Panel) -> Bool {
 
 spec fn is_marked(design: Design, panel: Panel) -> Bool {
   is_in_tab = design.has_hang_tab and panel.part is :wall(:back) | :tab_liner
-  panel.glue == markings.glue(design, panel.part) and (panel.hole is not none) == is_in_tab
+  panel.glue == markings.glue(design, panel.part)
+    and (panel.hole is not none) == is_in_tab
+    and if panel.hole is some(hole) { is_well_inside(hole, panel.bounds) }
+}
+
+// A hole that's a millimeter from all of its panel's edges can't cut a crease.
+spec fn is_well_inside(hole: [Point], rect: Rect) -> Bool {
+  hole.size >= 3 and every point in hole {
+    rect.left + mm <= point.x <= rect.right - mm and rect.bottom + mm <= point.y <= rect.top - mm
+  }
 }
 
 spec fn fit_together(a: Panel, b: Panel) -> Bool {
@@ -137,6 +146,10 @@ fn panel_for(design: Design, part: Part) -> Panel {
 
 // The liner's hole mirrors the tab's, so that the two line up once it's folded down.
 fn hole_in(design: Design, part: Part) -> List<Point>? {
+  require has_part(design, part)
+  claim never panics
+  claim if result is some(hole) { is_well_inside(hole, layout.bounds(design, part)) }
+
   fold = layout.bounds(design, :wall(:back)).top
   match part {
     :wall(:back) if design.has_hang_tab => outlines.hang_hole(design)
