@@ -105,3 +105,16 @@ pub proof fn a_window_keeps_its_distance(carton: Carton, knife: Point, spot: Poi
     panel.crease?.line.holds(spot) != true and panel.glue?.area.holds(spot) != true
   }
 }
+
+// "Make it fit" gives a window that's cut, and is only withheld if the wall allows none at all.
+pub proof fn fitting_keeps_its_word(before: Design, after: Carton) {
+  spec plan = after.design.window
+
+  require before.wants_window and plan.wall == before.window.wall
+  require after.design == Design { ..before, window: plan }
+
+  claim if windows.fitted(before) == plan { after.window is :cut(_) }
+  claim if windows.fitted(before) is none { after.window is :refused(_) }
+
+  windows.free_is_clear(area(after.design).grown(margin), after.design, after.pattern)
+}

@@ -21,7 +21,7 @@ test "a window adds a cut, unless it's refused, and a hang tab adds two" {
 }
 
 test "each arrow is on its own panel, and not in a hole" (any_design: Design) {
-  plan = windows.fitted(any_design, Carton(any_design).pattern) else any_design.window
+  plan = windows.fitted(any_design) else any_design.window
   carton = Carton(Design { ..any_design, window: plan })
   for panel in carton.pattern.panels {
     for point in label_for(carton, panel).arrow() {

@@ -1,5 +1,5 @@
 // What's marked on each panel: where the glue goes, and which way is up.
-import ./design { Design }
+import ./design { Design, Wall }
 import ./geometry { Direction, Rect, mm }
 import ./layout
 import ./outlines
@@ -13,6 +13,10 @@ const glue_margin = 1 * mm
 pub fn glue(design: Design, part: Part) -> Glue? {
   require has_part(design, part)
   claim never panics
+  claim if part is :wall(wall) { result?.area == landing(design, wall) }
+  claim if result is some(mark) {
+    mark.area.has_area() and layout.bounds(design, part).contains(mark.area)
+  }
 
   rect = layout.bounds(design, part)
   match part {
@@ -24,8 +28,7 @@ pub fn glue(design: Design, part: Part) -> Glue? {
       area: rect.grown(-min(rect.width(), rect.height()) / 5),
     }
     :tab_liner => Glue { area: rect.grown(-glue_margin), is_on_reverse: true }
-    :wall(:right) => Glue { area: seam_landing(design), is_on_reverse: true }
-    :wall(:back) if design.has_hang_tab => Glue { area: liner_landing(design), is_on_reverse: true }
+    :wall(wall) => Glue { area: try landing(design, wall), is_on_reverse: true }
     else => none
   }
 }
@@ -33,6 +36,15 @@ pub fn glue(design: Design, part: Part) -> Glue? {
 fn seam_glue(seam: Rect) -> Rect {
   taper = outlines.seam_taper(seam)
   Rect { ..seam, bottom: seam.bottom + taper, top: seam.top - taper }.grown(-glue_margin)
+}
+
+// Where another panel is glued to the inside of a wall.
+pub fn landing(design: Design, wall: Wall) -> Rect? {
+  match wall {
+    :right => seam_landing(design)
+    :back if design.has_hang_tab => liner_landing(design)
+    else => none
+  }
 }
 
 fn seam_landing(design: Design) -> Rect {

@@ -1,8 +1,9 @@
 // Where a window may go, and the shape that it's cut to.
 import ./curves { fills }
-import ./design { Design, Offset, Shape, Wall, WindowPlan, WindowSide }
+import ./design { Design, Offset, Shape, Wall, WindowPlan, WindowSide, smallest_window }
 import ./geometry { Microns, Point, Rect, mm }
 import ./layout
+import ./markings
 import ./outlines
 import ./parts { Part }
 import ./pattern { Pattern }
@@ -90,9 +91,71 @@ pub spec fn is_in(obstacle: Obstacle, rect: Rect, design: Design, pattern: Patte
 
 // The window, moved and if need be made smaller, so that it's allowed on the same wall. It's none
 // if that wall is too small.
-pub fn fitted(design: Design, pattern: Pattern) -> WindowPlan? {
-  plan = design.window
-  room = free_room(design, pattern, plan.wall)
+pub fn fitted(design: Design) -> WindowPlan? {
+  spec asked = design.window
+  claim never panics
+  claim if result is some(plan) {
+    is_allowed(plan, design)
+      and (plan.wall, plan.shape) == (asked.wall, asked.shape)
+      and plan.width <= asked.width
+      and plan.height <= asked.height
+  }
+
+  claim if result is none {
+    every plan: WindowPlan { plan.wall != asked.wall or not is_allowed(plan, design) }
+  }
+
+  room = free_room(design)
+  notch = outlines.thumb_notch(design, design.window.wall) else return fitted_in(room, design)
+  if fitted_in(Rect { ..room, top: notch.bottom }, design) is some(under) { return under }
+
+  // A front that's too low for a window under its notch may have room beside it.
+  fitted_in(Rect { ..room, left: notch.right }, design)
+}
+
+pub spec fn is_allowed(plan: WindowPlan, design: Design) -> Bool {
+  is_free(area(Design { ..design, window: plan }).grown(margin), design)
+}
+
+pub spec fn is_free(rect: Rect, design: Design) -> Bool {
+  free_room(design).contains(rect)
+    and outlines.thumb_notch(design, design.window.wall)?.overlaps(rect) != true
+}
+
+pub spec fn can_frame_a_window(rect: Rect) -> Bool {
+  min(rect.right - rect.left, rect.top - rect.bottom) >= smallest_window + 2 * margin
+}
+
+// `fitted` looks at one wall, and `refusal` at the whole pattern, so this shows that they agree.
+pub proof fn free_is_clear(rect: Rect, design: Design, pattern: Pattern) {
+  require pattern.is_for(design)
+  require can_frame_a_window(rect)
+  claim is_free(rect, design) == is_clear(rect, design, pattern)
+
+  if is_free(rect, design) {
+    prove every panel in pattern.panels {
+      panel.crease?.line.overlaps(rect) != true and panel.glue?.area.overlaps(rect) != true
+    } by {
+      free_board_has_no_joint(rect, design, panel.part)
+    }
+  } else {
+    prove parts.has_part(design, :wall(design.window.wall))
+    prove pattern.panels.any(it => it.part == :wall(design.window.wall))
+  }
+}
+
+proof fn free_board_has_no_joint(rect: Rect, design: Design, part: Part) {
+  require is_free(rect, design) and rect.has_area() and parts.has_part(design, part)
+  claim markings.glue(design, part)?.area.overlaps(rect) != true
+  claim if parts.parent_of(design, part) is some(parent) {
+    not layout.shared_edge(design, part, parent).overlaps(rect)
+  }
+
+  layout.parts_keep_apart(design, part, :wall(design.window.wall))
+}
+
+fn fitted_in(board: Rect, design: Design) -> WindowPlan? {
+  (plan, room) = (design.window, board.grown(-margin))
   middle = middle_of(design, plan.wall)
   (width, across) = squeeze(plan.width, plan.across, room.left - middle.x, room.right - middle.x)
   (height, up) = squeeze(plan.height, plan.up, room.bottom - middle.y, room.top - middle.y)
@@ -106,23 +169,35 @@ pub fn fitted(design: Design, pattern: Pattern) -> WindowPlan? {
 }
 
 // Fits a length and its middle between two limits. Those are first brought in to half millimeters,
-// so that the answer is a tidy number.
+// so that the answer is a tidy number, unless that would leave too little for a window.
 fn squeeze(length: Microns, middle: Microns, from: Microns, to: Microns) -> (Microns, Microns) {
   step = mm / 2
-  (low, high) = (-((-from).floor_div(step)) * step, to.floor_div(step) * step)
+  tidy = (-((-from).floor_div(step)) * step, to.floor_div(step) * step)
+  (low, high) = if tidy.1 - tidy.0 >= smallest_window { tidy } else { (from, to) }
   size = min(length, high - low)
   (size, min(max(middle - size / 2, low), high - size) + size / 2)
 }
 
-fn free_room(design: Design, pattern: Pattern, wall: Wall) -> Rect {
-  var room = layout.face(design, wall)
-  if outlines.thumb_notch(design, wall) is some(notch) { room.top = notch.bottom }
-  if pattern.panels.first_where(panel => panel.part == :wall(wall))?.glue is some(glue) {
-    // The seam lands along the right side's far edge, and a tab's liner along the top of the back.
-    if wall == :right { room.right = glue.area.left } else { room.top = glue.area.bottom }
+// The part of the window's wall that has no glue.
+fn free_room(design: Design) -> Rect {
+  spec face = layout.face(design, design.window.wall)
+  spec landing = markings.landing(design, design.window.wall)
+  claim never panics
+  claim face.contains(result) and result.has_area() and landing?.overlaps(result) != true
+  claim every rect: Rect {
+    if can_frame_a_window(rect) and face.contains(rect) {
+      result.contains(rect) or landing?.overlaps(rect) == true
+    }
   }
 
-  room.grown(-margin)
+  wall = design.window.wall
+  var room = layout.face(design, wall)
+  if markings.landing(design, wall) is some(glue) {
+    // The seam lands along the right side's far edge, and a tab's liner along the top of the back.
+    if wall == :right { room.right = glue.left } else { room.top = glue.bottom }
+  }
+
+  room
 }
 
 pub fn outline(shape: Shape, rect: Rect) -> List<Point> {

@@ -42,17 +42,17 @@ test "a window that's too large is fitted to all of the free room" {
     window: WindowPlan { ..small, wall: :right, width: 99 * mm, height: 99 * mm },
   }
 
-  expect fitted(huge, Pattern(huge))
+  expect fitted(huge)
     == WindowPlan { wall: :right, width: 14 * mm, height: 85 * mm, across: -6 * mm, up: 0 }
 }
 
 test "a wall can be too small for any window" {
   thin = Design { depth: 10 * mm, window: WindowPlan { wall: :right } }
-  expect fitted(thin, Pattern(thin)) is none
+  expect fitted(thin) is none
 }
 
 test "a fitted window is never refused" (design: Design) {
-  if fitted(design, Pattern(design)) is some(plan) {
+  if fitted(design) is some(plan) {
     expect refusal_of(plan, design) is none
   } else {
     expect min(design.width, min(design.depth, design.height)) < 25 * mm
@@ -90,4 +90,18 @@ test sketch {
   :oval    => "..#.. .###. ##### .###. ..#.."
   :arch    => "..#.. .###. ##### ##### #####"
   :heart   => ".#.#. ##### .###. .###. ..#.."
+}
+
+const least = WindowPlan { width: 5 * mm, height: 5 * mm, across: 0, up: 0 }
+
+test "a front that's too low for a window under its thumb notch gets one beside it" {
+  low = Design { width: 100 * mm, height: 13 * mm }
+  expect refusal_of(WindowPlan { ..least, across: 25 * mm }, low) is none
+  expect fitted(low) == WindowPlan { height: 8500, across: 26 * mm, up: 250 }
+}
+
+test "a window isn't lost to rounding, on a wall that only just has room" {
+  narrow = Design { depth: 18 * mm, clearance: 500, window: WindowPlan { wall: :right } }
+  expect refusal_of(WindowPlan { ..least, wall: :right, across: -3600 }, narrow) is none
+  expect fitted(narrow) is some(WindowPlan { width: 5050, across: -3600, .. })
 }

@@ -34,7 +34,7 @@ pub fn drawing_of(dieline: Dieline) -> Drawing {
 
 // A generated design's window is nearly always refused, so this gives it one that's cut.
 pub fn with_window(design: Design) -> Dieline {
-  window = windows.fitted(design, Carton(design).pattern) else design.window
+  window = windows.fitted(design) else design.window
   Dieline(Carton(Design { ..design, wants_window: true, window }))
 }
 

@@ -93,7 +93,7 @@ pub view RefusalNotice() {
     <p role="alert">
       <b>"The window won’t be cut. "</b>{reasons.explain(why, editor.design, editor.unit)}
     </p>
-    if windows.fitted(editor.design, editor.carton.pattern) is some(fitted) {
+    if windows.fitted(editor.design) is some(fitted) {
       <button class="small" on.click={editor.change(it => it.window = fitted)}>
         "Make it fit"
       </button>
