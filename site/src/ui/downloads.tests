@@ -1,5 +1,6 @@
 import test_tabs { css }
-import ./steps { enter, open_page }
+import ../carton/carton { Carton }
+import ./steps { enter, open_design, open_page, unusual }
 
 with test_tabs
 
@@ -50,4 +51,25 @@ test "the guides can be left out, which keeps the creases" {
   layers =
     tab.downloads().map(file => ["CREASE", "GLUE", "UPRIGHT"].count(it => file.text().contains(it)))
   expect layers == [3, 1]
+}
+
+// Each writer's own tests read its file back, so this shows that the page gives them all they need.
+test "each button gives the whole file, and leaving out the guides loses no cut or crease" {
+  tab = open_design(unusual)
+  tab.click("in")
+  tab.click("Get the pattern")
+  tab.click("US Letter")
+  whole = Dieline(Carton(unusual))
+  var wanted = List<Text>()
+  for lines in [whole, Dieline { ..whole, glue: [], labels: [] }] {
+    for kind in ["PDF", "SVG", "DXF"] { tab.click("Download {kind}") }
+    wanted += [
+      pdf_file.write(lines, :letter, :inches),
+      svg_file.write(lines),
+      dxf_file.write(lines),
+    ]
+    tab.click("Mark the glue areas and upright arrows")
+  }
+
+  expect tab.downloads().map(it => it.text()) == wanted
 }

@@ -1,5 +1,5 @@
-import test_tabs { open_tab }
-import ./steps { enter, open_page }
+import test_tabs { css, open_tab }
+import ./steps { enter, open_page, unusual }
 
 with test_tabs
 
@@ -22,4 +22,24 @@ test "a damaged link says so, and leaves the design alone" {
   tab.visit("/?design=%7B%22width%22%3A1%7D")
   expect tab.is_visible("That link is damaged, so its carton couldn’t be opened.")
   expect tab.value("Width") == "70"
+}
+
+test "each control sets its own part of the design, and a link holds all of them" {
+  tab = open_page()
+  for choice in ["Thumb notch", "Heavy card", "Glued top", "Snap lock", "Hanging tab", "Heart"] {
+    tab.click(choice)
+  }
+
+  tab.click(css("label", text: "Left side"))
+  for (field, text) in [
+    ("Product name", "Beeswax"), ("Width", "131"), ("Depth", "57"), ("Height", "243"),
+    ("Thickness", "0.83"), ("Gap on each side", "1.75"),
+    ("Window width", "21"), ("Window height", "33"), ("Shift right", "-6"), ("Shift up", "17"),
+  ] {
+    enter(tab, field, text)
+  }
+
+  tab.click("Copy a link")
+  query = url.build_query([url.Param { name: "design", value: json.encode(unusual) }])
+  expect (tab.copied() else "").cut('?').1 == query
 }

@@ -1,5 +1,32 @@
 // Steps that the page's tests share.
+import json
 import test_tabs { BrowserTab, css, open_blank_tab }
+import url
+import ../carton/design { Design, WindowPlan }
+
+// No choice here is the first screen's, no two lengths are alike, and the window is cut.
+pub const unusual = Design {
+  name: "Beeswax",
+  width: 131_000,
+  depth: 57_000,
+  height: 243_000,
+  clearance: 1750,
+  board: :sage,
+  thickness: 830,
+  top: :sealed,
+  bottom: :snap_lock,
+  has_hang_tab: true,
+  wants_thumb_notch: false,
+  wants_window: true,
+  window: WindowPlan {
+    wall: :left,
+    shape: :heart,
+    width: 21_000,
+    height: 33_000,
+    across: -6000,
+    up: 17_000,
+  },
+}
 
 // The frames are kept few, since each one draws the whole preview.
 pub fn open_page(address: Str = "/") -> BrowserTab {
@@ -7,6 +34,10 @@ pub fn open_page(address: Str = "/") -> BrowserTab {
   tab.set_frame_rate(5)
   tab.visit(address)
   tab
+}
+
+pub fn open_design(design: Design) -> BrowserTab {
+  open_page("/?{url.build_query([url.Param { name: "design", value: json.encode(design) }])}")
 }
 
 pub fn enter(tab: BrowserTab, field: Str, text: Str) {
