@@ -28,3 +28,15 @@ test "each closure adds its layers to the height" {
   expect outside_size(Design { ..sample, top: :open, bottom: :open })[2] == 92_000
   expect outside_size(Design { ..sample, top: :sealed, bottom: :snap_lock })[2] == 99_000
 }
+
+test "a glued end's flaps and a snap lock's reach as far as was worked out by hand" {
+  // With no tucks, the front is 33 mm from the back. The inner flap stops a thickness short of
+  // that.
+  design = Design { ..sample, top: :sealed, bottom: :snap_lock }
+  expect Wall.all.map(wall => bounds(design, :flap(:top, wall)).height())
+    == [32_000, 20_000, 33_000, 20_000]
+
+  // The lock's flaps meet halfway back, 16 mm from each side, and go on for 7.5 mm to catch.
+  expect Wall.all.map(wall => bounds(design, :flap(:bottom, wall)).height())
+    == [24_000, 23_500, 24_000, 23_500]
+}

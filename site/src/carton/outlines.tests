@@ -1,3 +1,5 @@
+import ./polygons { encloses }
+
 const sample = Design { width: 60 * mm, depth: 30 * mm, height: 90 * mm, thickness: 1 * mm }
 
 fn width_of(points: [Point]) -> Microns {
@@ -37,4 +39,24 @@ test "a narrow tab gets a round hole in place of the euro slot" {
   hung = Design { ..sample, has_hang_tab: true }
   expect width_of(hang_hole(hung)) == 32 * mm
   expect width_of(hang_hole(Design { ..hung, width: 41 * mm })) == 6 * mm
+}
+
+test "a tab's hole takes a peg, and is over the middle so that the carton hangs straight" {
+  (width, hole_width, hole_height) = each((41_999, 6000, 6000), (42_000, 32_000, 10_000))
+  hung = Design { ..sample, width, has_hang_tab: true }
+  hole = hang_hole(hung)
+  var reached = Rect.between(hole[0], hole[0])
+  for point in hole { reached = reached.union(Rect.between(point, point)) }
+  expect reached.width() == hole_width and reached.height() == hole_height
+
+  // From corner to corner, the back has the product's width, two gaps and two thicknesses.
+  expect reached.center().x == (width + 4 * mm) / 2
+}
+
+test "the thumb notch is cut out of the front, if it's wanted" (wants_thumb_notch: Bool) {
+  front = outline(Design { ..sample, wants_thumb_notch }, :wall(:front))
+
+  // The middle of the front's top edge is at (131, 94), and the notch is 9 mm deep.
+  expect encloses(front, at(131_000, 85_100)) != wants_thumb_notch
+  expect encloses(front, at(131_000, 84_900))
 }

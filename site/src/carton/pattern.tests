@@ -49,3 +49,9 @@ test "every glued end, and the seam, has somewhere to put the glue" {
   expect glued.map(panel => panel.part)
     == [:seam, :flap(:top, :left), :flap(:top, :right), :flap(:bottom, :back)]
 }
+
+test "the reverse is marked where the seam lands, and on both layers of a tab" {
+  panels = Pattern(Design { has_hang_tab: true }).panels
+  expect panels.filter(panel => panel.glue?.is_on_reverse == true).map(panel => panel.part)
+    == [:wall(:right), :wall(:back), :tab_liner]
+}
