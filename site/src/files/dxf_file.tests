@@ -80,3 +80,9 @@ test "the file has all of the pattern, and nothing else" (design: Design) {
 test "the header says that the units are millimeters" {
   expect write(with_window(Design {})).contains("\n9\n$INSUNITS\n70\n4\n")
 }
+
+test "a name's capitals are seven tenths of its label's size" {
+  label = Label { text: "Front", center: Point { x: 0, y: 0 }, size: 5000, upright: :up }
+  file = write(Dieline { ..with_window(Design {}), labels: [label] })
+  expect values(file, "TEXT", "UPRIGHT", "40") == ["3.5"]
+}

@@ -195,3 +195,13 @@ test "each paper has its standard size, and the ruler is as long as it says" {
     expect file.contains("this is 50 mm long")
   }
 }
+
+test "the file asks not to be shrunk to fit the paper" {
+  expect write(soap, :a4, :millimeters).contains("/ViewerPreferences << /PrintScaling /None >>")
+}
+
+test "a name has its label's size, and starts half its width before the middle" {
+  label = Label { text: "Front", center: Point { x: 0, y: 0 }, size: 5 * mm, upright: :up }
+  file = write(Dieline { ..soap, labels: [label] }, :a4, :millimeters)
+  expect file.contains("/F 5.00 Tf -5.750 0.000 Td (Front)")
+}
