@@ -137,7 +137,7 @@ pub proof fn no_board_runs_into_board(design: Design, a: Part, b: Part) {
   claim not collide(solid(design, a), solid(design, b))
 
   each_part_is_in_its_place(design, a)
-  each_part_is_in_its_place(design, b)
+  each_part_is_in_its_place(design, b)  // The next step needs both parts' places.
   places_are_apart(design, a, solid(design, a), b, solid(design, b))
 }
 

@@ -65,7 +65,6 @@ pub fn Pattern.new(design: Design) -> Pattern {
   var panels = List<Panel>()
   for at, part in all_parts {
     invariant every panel in panels { is_laid_out(design, panel) and position(panel.part) < at }
-    invariant every panel in panels { is_marked(design, panel) }
     invariant every later in 0..panels.size {
       every earlier in 0..later { panels[earlier].part != panels[later].part }
     }

@@ -140,7 +140,6 @@ pub proof fn free_is_clear(rect: Rect, design: Design, pattern: Pattern) {
     }
   } else {
     prove parts.has_part(design, :wall(design.window.wall))
-    prove pattern.panels.any(it => it.part == :wall(design.window.wall))
   }
 }
 
