@@ -2,7 +2,7 @@
 // is drawn from one of these.
 import ./curves { fills }
 import ./design { Design }
-import ./geometry { Point }
+import ./geometry { Point, Rect }
 import ./layout
 import ./outlines
 import ./parts
@@ -104,6 +104,16 @@ pub proof fn a_window_keeps_its_distance(carton: Carton, knife: Point, spot: Poi
   claim every panel in carton.pattern.panels {
     panel.crease?.line.holds(spot) != true and panel.glue?.area.holds(spot) != true
   }
+}
+
+// Code that refused every window would pass those, so this limits the margin from the other side.
+pub proof fn a_window_with_room_is_cut(carton: Carton, frame: Rect) {
+  spec rect = area(carton.design)
+
+  require frame.left == rect.left - 4000 and frame.right == rect.right + 4000
+  require frame.bottom == rect.bottom - 4000 and frame.top == rect.top + 4000
+
+  claim if is_clear(frame, carton.design, carton.pattern) { carton.window is not :refused(_) }
 }
 
 // "Make it fit" gives a window that's cut, and is only withheld if the wall allows none at all.
