@@ -212,6 +212,19 @@ fn check_ends(design: Design) {
 
 test "an end that isn't open covers the product's space" (design: Design) { check_ends(design) }
 
+test "a snap lock's floor has no chink along the left wall" {
+  design = Design { width: 78_000, depth: 78_000, thickness: 1500, bottom: :snap_lock }
+  corner = product_space(design).expand(to_mm(design.clearance)).low
+  point = from_above(corner + vec3(1.0, 0.0, 2.0))
+  expect flaps_at(closed(design), :bottom).any(flap => encloses(plan_of(flap), point))
+}
+
+test "both dust flaps come up to a tuck at the back" {
+  design = Design { thickness: 1500 }
+  flap = slab(design, :flap(:bottom, each(Wall.left, Wall.right)))
+  expect microns(flap.solid.low.z - slab(design, :tuck(:bottom)).solid.high.z) == 200
+}
+
 // Each flap's glue has another flap lying directly on all of it, on its printed side.
 fn check_seals(design: Design) {
   slabs = closed(design)
