@@ -189,6 +189,31 @@ spec fn innermost_at_back(design: Design, end: End) -> Int {
   back_of_opening(design, end)
 }
 
+spec fn innermost_at_front(design: Design, end: End) -> Int {
+  is_lined = has_tuck(design, end) and lid_wall(design, end) == :back
+  solid(design, if is_lined { :tuck(end) } else { :wall(:front) }).back
+}
+
+// A flap that's far too narrow would run into nothing, but would leave a hole. So one that drops
+// between two walls comes up to the innermost board on both sides.
+pub proof fn a_flap_has_no_more_than_its_play(design: Design, end: End, wall: Wall) {
+  require has_part(design, :flap(end, wall))
+
+  spec flap = solid(design, :flap(end, wall))
+  claim if wall.is_side() {
+    is_play(flap.front - innermost_at_front(design, end))
+      and is_play(innermost_at_back(design, end) - flap.back)
+  }
+
+  claim if flap_at(design, end, wall) == :lock_slot {
+    is_play(flap.left - solid(design, :wall(:left)).right)
+      and is_play(solid(design, :seam).left - flap.right)
+  }
+}
+
+// That's 0.2 mm, doubled, and the rounding of an odd thickness.
+spec fn is_play(gap: Int) -> Bool { 400 <= gap <= 401 }
+
 // A window keeps off the glue that's marked, so the marks have to cover where the board is glued.
 pub proof fn glued_panels_land_on_their_marks(design: Design) {
   spec seam = solid(design, :seam)
@@ -235,17 +260,17 @@ spec fn back_of_opening(design: Design, end: End) -> Int {
   solid(design, if design.has_hang_tab and end == :top { :tab_liner } else { :wall(:back) }).front
 }
 
-// It may stop half a thickness short of a tab's liner, which it has to swing past.
+// It only stops short at a tab's liner, which it has to swing past.
 pub proof fn a_glued_end_is_covered(design: Design, end: End) {
   require if end == :top { design.top == :sealed } else { design.bottom == :sealed }
 
   spec cover = solid(design, :flap(end, :front))
   spec is_at_tab = design.has_hang_tab and end == :top
   spec glued = solid(design, :flap(end, if is_at_tab { :left } else { :back }))
-  spec play = if is_at_tab { design.thickness } else { 0 }
+  spec gap = back_of_opening(design, end) - cover.back
   claim has_part(design, :flap(end, :front))
   claim cover.left <= solid(design, :wall(:left)).right
   claim cover.right >= solid(design, :wall(:right)).left
-  claim cover.back >= back_of_opening(design, end) - play
+  claim if is_at_tab { is_play(gap) } else { gap <= 0 }
   claim if end == :top { cover.bottom == glued.top } else { cover.top == glued.bottom }
 }

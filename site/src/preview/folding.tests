@@ -187,23 +187,15 @@ fn flaps_at(slabs: [Slab], end: End) -> List<Slab> {
   slabs.filter(it => it.panel.part is :flap(at, _) and at == end)
 }
 
-// A snap lock's flap 1 is trimmed on both sides to pass the seam, which leaves a chink on the left.
-fn is_beside_lock_slot(design: Design, space: Bounds<F64>, point: Point) -> Bool {
-  design.bottom == :snap_lock
-    and point.x < microns(space.low.x) + design.thickness
-    and point.y < microns(space.center().z)
-}
-
 // Flaps need play to swing past the walls, so that much is left out round the product's space.
 fn check_ends(design: Design) {
-  space = product_space(design).expand(to_mm(design.clearance - design.thickness / 2) - 0.25)
+  space = product_space(design).expand(to_mm(design.clearance) - 0.25)
   slabs = closed(design)
   for (end, is_open) in [(End.top, design.top == :open), (End.bottom, design.bottom == :open)] {
     flaps = flaps_at(slabs, end).map(plan_of)
     for i in 0..=16 {
       for j in 0..=16 {
         point = from_above(space.low + space.size() * vec3(F64(i), 0.0, F64(j)) / 16.0)
-        if end == :bottom and is_beside_lock_slot(design, space, point) { continue }
         expect flaps.any(flap => encloses(flap, point)) != is_open
       }
     }
