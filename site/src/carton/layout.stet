@@ -107,17 +107,27 @@ fn flap_bounds(design: Design, end: End, wall: Wall) -> Rect {
   rect = beyond(face(design, wall), end, flap_reach(design, end, wall, flap))
   match flap {
     :lid | :inner_seal | :outer_seal | :single_seal | :lock_tongue => rect
-    :lock_slot => between_sides(design, rect)
+    :lock_slot => between_seam_and_left(design, rect)
     :dust | :glued_dust | :lock_side => between_front_and_back(design, end, wall, rect)
   }
 }
 
 // Trims a side's flap so that it drops between the front and the back, and whatever lines them.
 fn between_front_and_back(design: Design, end: End, wall: Wall, rect: Rect) -> Rect {
-  at_back = half_thickness(design) + lining_at(design, end, :back) + slack
-  at_front = half_thickness(design) + lining_at(design, end, :front) + slack
+  at_back = setback(design, lining_at(design, end, :back))
+  at_front = setback(design, lining_at(design, end, :front))
   (left, right) = if wall == :left { (at_back, at_front) } else { (at_front, at_back) }
-  Rect { ..rect, left: rect.left + left, right: rect.right - right }
+  Rect { ..rect, left: rect.left + left, right: rect.left + side_span(design) - right }
+}
+
+// Trims the back's flap so that it drops between the seam and the left wall.
+fn between_seam_and_left(design: Design, rect: Rect) -> Rect {
+  Rect { ..rect, left: setback(design, design.thickness), right: rect.right - setback(design, 0) }
+}
+
+// How far a panel keeps from a corner, to slide past that wall and the board that lines it.
+fn setback(design: Design, lined_by: Microns) -> Microns {
+  half_thickness(design) + lined_by + slack
 }
 
 fn flap_reach(design: Design, end: End, wall: Wall, flap: Flap) -> Microns {
@@ -128,7 +138,7 @@ fn flap_reach(design: Design, end: End, wall: Wall, flap: Flap) -> Microns {
     :lid => across - lining_at(design, end, wall.opposite())
     :inner_seal => across - design.thickness
     :outer_seal => across
-    :single_seal => across - 2 * design.thickness
+    :single_seal => across - setback(design, lining_at(design, end, :back))
     :lock_slot | :lock_tongue => across / 2 + lock_tip(design)
     :lock_side => lock_shoulder(design) + lock_tip(design)
   }
@@ -158,7 +168,7 @@ fn liner_bounds(design: Design) -> Rect {
 
 // Centers a panel between the side walls, and trims it so that it slides in past the seam.
 fn between_sides(design: Design, rect: Rect) -> Rect {
-  inset = half_thickness(design) + design.thickness + slack
+  inset = setback(design, design.thickness)
   Rect { ..rect, left: rect.right - front_span(design) + inset, right: rect.right - inset }
 }
 

@@ -15,7 +15,7 @@ pub fn outline(design: Design, part: Part) -> List<Point> {
   match part {
     :wall(wall) => wall_outline(rect, thumb_notch(design, wall))
     :seam => attach(rect, :left, tapered(height, width, seam_taper(rect)))
-    :flap(end, wall) => attach(rect, end.outward, flap_profile(design, end, wall, width, height))
+    :flap(end, wall) => attach(rect, end.outward, flap_profile(design, end, wall, rect))
     :tuck(end) => attach(rect, end.outward, rounded(width, height, min(height * 2, width) / 3))
     :tab_liner => attach(rect, :up, rounded(width, height, 2 * mm))
   }
@@ -65,20 +65,18 @@ fn attach(rect: Rect, outward: Direction, profile: [Point]) -> List<Point> {
 
 fn at(x: Microns, y: Microns) -> Point { Point { x, y } }
 
-fn flap_profile(
-  design: Design,
-  end: End,
-  wall: Wall,
-  length: Microns,
-  reach: Microns,
-) -> List<Point> {
+fn flap_profile(design: Design, end: End, wall: Wall, rect: Rect) -> List<Point> {
+  (length, reach) = (rect.width(), rect.height())
   (shoulder, tip) = (layout.lock_shoulder(design), layout.lock_tip(design))
-  inset = (layout.front_span(design) - length) / 2
   match flap_at(design, end, wall) else panic("this design has no such flap") {
     :lid | :outer_seal | :single_seal => tapered(length, reach, 0)
     :inner_seal => tapered(length, reach, 1 * mm)
     :dust | :glued_dust => shouldered(length, reach)
-    :lock_slot => slotted(length, reach, shoulder - inset, tip)
+    :lock_slot => {
+      // The slot is a shoulder from each of the back's corners, of which the first is at x = 0.
+      (from, to) = (shoulder, layout.front_span(design) - shoulder)
+      slotted(length, reach, from - rect.left, to - rect.left, tip)
+    }
     :lock_tongue => tongued(length, reach, shoulder, tip)
     :lock_side => hooked(length, reach, tip, is_back_on_left: wall == :left)
   }
@@ -105,10 +103,16 @@ fn shouldered(length: Microns, reach: Microns) -> List<Point> {
   ]
 }
 
-fn slotted(length: Microns, reach: Microns, ear: Microns, tip: Microns) -> List<Point> {
+fn slotted(
+  length: Microns,
+  reach: Microns,
+  from: Microns,
+  to: Microns,
+  tip: Microns,
+) -> List<Point> {
   [
-    at(length, reach), at(length - ear, reach), at(length - ear, reach - tip),
-    at(ear, reach - tip), at(ear, reach), at(0, reach),
+    at(length, reach), at(to, reach), at(to, reach - tip),
+    at(from, reach - tip), at(from, reach), at(0, reach),
   ]
 }
 
