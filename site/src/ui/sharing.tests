@@ -1,5 +1,5 @@
 import test_tabs { css, open_tab }
-import ./steps { enter, open_page, unusual }
+import ./steps { enter, open_design, open_page, unusual }
 
 with test_tabs
 
@@ -14,6 +14,14 @@ test "a link opens the same carton in another browser, and only once" {
   enter(friend, "Width", "75")
   friend.reload()
   expect friend.value("Width") == "75"
+}
+
+test "opening a link, and closing its tab, doesn't lose the carton that was being made" {
+  tab = open_page()
+  enter(tab, "Width", "70")
+  open_design(unusual).close()
+  tab.reload()
+  expect tab.value("Width") == "70"
 }
 
 test "a damaged link says so, and leaves the design alone" {
