@@ -1,5 +1,6 @@
+import random
 import test_tabs
-import ./ui/steps { enter, figures, open_page }
+import ./ui/steps { enter, figures, link_to, open_page, unusual }
 
 with test_tabs
 
@@ -50,4 +51,39 @@ test "the page goes on working when nothing can be saved" {
   enter(tab, "Width", "70")
   enter(tab, "Depth", "40")
   expect figures(tab)[0] == "72 × 42 × 90 mm"
+}
+
+type Deed = widen | deepen | reload | reopen | follow_link | follow_damaged_link
+
+// This draws one long walk, since each run of a page test has to start a browser.
+test "whatever is opened or closed in two tabs, only an edit changes the design" {
+  set_time_limit(120s)
+  var tabs = [open_page(), open_page()], rng = random.new(1), width = 70, depth = 30
+  enter(tabs[0], "Width", "{width}")
+  var deeds = Deed.all.flat_map(deed => [(deed, 0), (deed, 1), (deed, 1)])
+  rng.shuffle(edit deeds)
+  for (deed, which) in deeds {
+    edit tab = tabs[which]
+    match deed {
+      :widen => {
+        width += 1
+        enter(tab, "Width", "{width}")
+      }
+      :deepen => {
+        depth += 1
+        enter(tab, "Depth", "{depth}")
+      }
+      :reload => tab.reload()
+      :reopen => {
+        tab.close()
+        tab = open_page()
+      }
+      :follow_link | :follow_damaged_link => {
+        tab.visit(if deed == :follow_link { link_to(unusual) } else { "/?design=%7B" })
+        tab.press("escape")
+      }
+    }
+
+    expect tabs.all(it => it.value("Width") == "{width}" and it.value("Depth") == "{depth}")
+  }
 }

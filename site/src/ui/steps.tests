@@ -36,9 +36,11 @@ pub fn open_page(address: Str = "/") -> BrowserTab {
   tab
 }
 
-pub fn open_design(design: Design) -> BrowserTab {
-  open_page("/?{url.build_query([url.Param { name: "design", value: json.encode(design) }])}")
+pub fn link_to(design: Design) -> Text {
+  "/?{url.build_query([url.Param { name: "design", value: json.encode(design) }])}"
 }
+
+pub fn open_design(design: Design) -> BrowserTab { open_page(link_to(design)) }
 
 pub fn enter(tab: BrowserTab, field: Str, text: Str) {
   tab.type(css("input[aria-label='{field}']"), text)
