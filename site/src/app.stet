@@ -6,6 +6,7 @@ import ./ui/flat_pattern { FlatPattern }
 import ./ui/masthead { Masthead }
 import ./ui/preview { Preview }
 import ./ui/settings { Settings }
+import ./ui/sharing { LinkQuestion }
 
 type Action = undo | redo | cancel_drag
 
@@ -33,6 +34,7 @@ view Page() {
       <FlatPattern/>
       <Preview/>
     </main>
+    <LinkQuestion/>
     <Tooltips/>
     <ToastList/>
   </div>

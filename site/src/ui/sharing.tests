@@ -1,5 +1,5 @@
 import test_tabs { css, open_tab }
-import ./steps { enter, open_design, open_page, unusual }
+import ./steps { enter, link_to, open_design, open_page, unusual }
 
 with test_tabs
 
@@ -22,6 +22,38 @@ test "opening a link, and closing its tab, doesn't lose the carton that was bein
   open_design(unusual).close()
   tab.reload()
   expect tab.value("Width") == "70"
+}
+
+test "a link asks before it replaces a carton, which can be copied first, and comes back by Undo" {
+  tab = open_page()
+  enter(tab, "Width", "70")
+  tab.visit(link_to(unusual))
+  tab.reload()
+  expect tab.has_text(css("dialog"), "a product of 131 × 57 × 243 mm.")
+  tab.click("Copy a link to mine")
+  expect tab.copied()?.ends_with(link_to(Design { ..examples.soap, width: 70_000 })) == true
+  tab.click("Replace it")
+  expect tab.value("Width") == "131" and tab.address() == "/"
+  tab.click("Undo")
+  expect tab.value("Width") == "70"
+}
+
+test "a link that's turned down doesn't ask again" {
+  tab = open_page()
+  enter(tab, "Width", "70")
+  tab.visit(link_to(unusual))
+  tab.click("Keep mine")
+  tab.reload()
+  expect tab.count(css("dialog")) == 0 and tab.value("Width") == "70"
+}
+
+test "a link doesn't ask if it replaces an example, or the same carton" {
+  tab = open_page()
+  tab.click("Candle")
+  for _ in 0..2 {
+    tab.visit(link_to(unusual))
+    expect tab.count(css("dialog")) == 0 and tab.value("Width") == "131"
+  }
 }
 
 test "a damaged link says so, and leaves the design alone" {

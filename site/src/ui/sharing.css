@@ -1,0 +1,1 @@
+.answers { display: flex; flex-wrap: wrap; justify-content: end; gap: 0.5rem }
