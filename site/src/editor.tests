@@ -1,5 +1,5 @@
 import random
-import test_tabs
+import test_tabs { role }
 import ./ui/steps { enter, figures, link_to, open_page, unusual }
 
 with test_tabs
@@ -34,6 +34,17 @@ test "two tabs work on one design, and neither undoes the other's change" {
   enter(second, "Depth", "40")
   expect figures(first)[0] == "72 × 42 × 90 mm" and figures(second) == figures(first)
   expect first.is_disabled("Undo") and second.is_enabled("Undo")
+}
+
+test "a tab that hasn't yet heard of another's change doesn't save over it" {
+  tab = open_page()
+  enter(tab, "Depth", "40")
+  enter(tab, "Depth", "50")
+  tab.click("Undo")
+  tab.store(:local, "design", `{"width":20000}`, is_heard: false)
+  tab.click(each(role(:radio, "Snap lock"), role(:button, "Undo"), role(:button, "Redo")))
+  tab.reload()
+  expect tab.value("Width") == "20"
 }
 
 test "a saved design that's out of range gives way to the sample" {
