@@ -31,22 +31,28 @@ fn with_drag(start: Design, drag: Drag?) -> Design {
   Design { ..start, window: dragging.dragged(start, grip, right, up) }
 }
 
+// Another tab may have saved a change that this one hasn't heard of yet.
+fn newest() -> Design {
+  @saved.read_again()
+  @saved.value
+}
+
 pub fn change(make_change: fn(edit Design)) {
   cancel_drag()
-  var changed = copy @saved.value
+  var changed = newest()
   @history.change(edit changed, make_change)
   @saved.set(changed)
 }
 
 pub fn undo() {
   cancel_drag()
-  var changed = copy @saved.value
+  var changed = newest()
   if @history.undo(edit changed) { @saved.set(changed) }
 }
 
 pub fn redo() {
   cancel_drag()
-  var changed = copy @saved.value
+  var changed = newest()
   if @history.redo(edit changed) { @saved.set(changed) }
 }
 
