@@ -105,3 +105,18 @@ test "a window isn't lost to rounding, on a wall that only just has room" {
   expect refusal_of(WindowPlan { ..least, wall: :right, across: -3600 }, narrow) is none
   expect fitted(narrow) is some(WindowPlan { width: 5050, across: -3600, .. })
 }
+
+test "a window that only has to move keeps its size" {
+  tall = WindowPlan { width: 30 * mm, height: 40 * mm, across: 60 * mm, up: 10 * mm }
+  expect fitted(Design { width: 200 * mm, height: 50 * mm, window: tall })
+    == WindowPlan { ..tall, up: 3 * mm }
+
+  wide = WindowPlan { width: 57_150, across: 3 * mm }
+  expect fitted(Design { width: 62_500, window: wide }) == WindowPlan { ..wide, across: 175 }
+}
+
+test "a window stays on its own side of the thumb notch" {
+  high = WindowPlan { ..least, across: each(-30, 30) * mm, up: 10 * mm }
+  expect fitted(Design { width: 100 * mm, height: 13 * mm, window: high })
+    == WindowPlan { ..high, up: 2 * mm }
+}
