@@ -105,6 +105,13 @@ pub fn fitted(design: Design) -> WindowPlan? {
     every plan: WindowPlan { plan.wall != asked.wall or not is_allowed(plan, design) }
   }
 
+  // It's only made smaller if there's no place on the wall for its size.
+  claim every plan: WindowPlan {
+    if plan.wall == asked.wall and size_of(plan) == size_of(asked) and is_allowed(plan, design) {
+      result is some(found) and size_of(found) == size_of(asked)
+    }
+  }
+
   room = free_room(design)
   notch = outlines.thumb_notch(design, design.window.wall) else return fitted_in(room, design)
   if fitted_in(Rect { ..room, top: notch.bottom }, design) is some(under) { return under }
@@ -112,6 +119,8 @@ pub fn fitted(design: Design) -> WindowPlan? {
   // A front that's too low for a window under its notch may have room beside it.
   fitted_in(Rect { ..room, left: notch.right }, design)
 }
+
+fn size_of(plan: WindowPlan) -> (Microns, Microns) { (plan.width, plan.height) }
 
 pub spec fn is_allowed(plan: WindowPlan, design: Design) -> Bool {
   is_free(area(Design { ..design, window: plan }).grown(margin), design)
