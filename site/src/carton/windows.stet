@@ -114,10 +114,27 @@ pub fn fitted(design: Design) -> WindowPlan? {
 
   room = free_room(design)
   notch = outlines.thumb_notch(design, design.window.wall) else return fitted_in(room, design)
-  if fitted_in(Rect { ..room, top: notch.bottom }, design) is some(under) { return under }
+  under = fitted_in(Rect { ..room, top: notch.bottom }, design)
+  right = fitted_in(Rect { ..room, left: notch.right }, design)
+  left = fitted_in(Rect { ..room, right: notch.left }, design)
+  nearer(design.window, under, nearer(design.window, right, left))
+}
 
-  // A front that's too low for a window under its notch may have room beside it.
-  fitted_in(Rect { ..room, left: notch.right }, design)
+// Of two windows, the one that's more like what was asked for. Keeping its size comes first.
+fn nearer(asked: WindowPlan, first: WindowPlan?, second: WindowPlan?) -> WindowPlan? {
+  a = first else return second
+  b = second else return first
+  (a_is_whole, b_is_whole) = (size_of(a) == size_of(asked), size_of(b) == size_of(asked))
+  if a_is_whole != b_is_whole {
+    return if a_is_whole { a } else { b }
+  }
+
+  if difference(a, asked) <= difference(b, asked) { a } else { b }
+}
+
+fn difference(a: WindowPlan, b: WindowPlan) -> Microns {
+  moved = (a.across - b.across).abs() + (a.up - b.up).abs()
+  moved + (a.width - b.width).abs() + (a.height - b.height).abs()
 }
 
 fn size_of(plan: WindowPlan) -> (Microns, Microns) { (plan.width, plan.height) }
@@ -177,11 +194,12 @@ fn fitted_in(board: Rect, design: Design) -> WindowPlan? {
 }
 
 // Fits a length and its middle between two limits. Those are first brought in to half millimeters,
-// so that the answer is a tidy number, unless that would leave too little for a window.
+// so that the answer is a tidy number, unless that would take room that the window needs.
 fn squeeze(length: Microns, middle: Microns, from: Microns, to: Microns) -> (Microns, Microns) {
   step = mm / 2
   tidy = (-((-from).floor_div(step)) * step, to.floor_div(step) * step)
-  (low, high) = if tidy.1 - tidy.0 >= smallest_window { tidy } else { (from, to) }
+  needed = if length <= to - from { length } else { smallest_window }
+  (low, high) = if tidy.1 - tidy.0 >= needed { tidy } else { (from, to) }
   size = min(length, high - low)
   (size, min(max(middle - size / 2, low), high - size) + size / 2)
 }
