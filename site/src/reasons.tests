@@ -23,6 +23,10 @@ test "an open end has an edge, where a closed one has a crease" {
     == "It would cross the crease between the front and flap 3, so the fold would buckle."
 }
 
+test "a window that's wholly off its wall isn't said to cross its edge" {
+  expect reason(each(-60, 70)) == "It would lie outside the front, which is the wall that it’s for."
+}
+
 test "the margin is given in the chosen unit" {
   expect reason(29, unit: :inches)?.starts_with("It would come within 0.157 in of") == true
 }
