@@ -74,6 +74,7 @@ pub spec fn misses_joints(rect: Rect, pattern: Pattern) -> Bool {
 }
 
 pub spec fn is_in(obstacle: Obstacle, rect: Rect, design: Design, pattern: Pattern) -> Bool {
+  face = layout.face(design, design.window.wall)
   match obstacle {
     :crease(parent, part) => any panel in pattern.panels {
       panel.part == part
@@ -84,7 +85,7 @@ pub spec fn is_in(obstacle: Obstacle, rect: Rect, design: Design, pattern: Patte
     :glue(part) => any panel in pattern.panels {
       panel.part == part and panel.glue?.area.overlaps(rect) == true
     }
-    :edge => not layout.face(design, design.window.wall).contains(rect)
+    :edge => face.overlaps(rect) and not face.contains(rect)
     :thumb_notch => outlines.thumb_notch(design, design.window.wall)?.overlaps(rect) == true
   }
 }
