@@ -6,11 +6,13 @@ import ./carton/windows { Refusal, margin }
 import ./units { Unit }
 
 pub fn explain(refusal: Refusal, design: Design, unit: Unit) -> Text {
+  wall = the(design, :wall(design.window.wall))
   (obstacle, harm) = match refusal.obstacle {
     :crease(a, b) =>
       ("the crease between {the(design, a)} and {the(design, b)}", "the fold would buckle")
     :glue(part) => ("the glue area on {the(design, part)}", "the joint wouldn’t hold")
-    :edge => ("the edge of {the(design, :wall(design.window.wall))}", "its frame would be broken")
+    :edge => ("the edge of {wall}", "its frame would be broken")
+    :off_wall => return "It would lie outside {wall}, which is the wall that it’s for."
     :thumb_notch => ("the thumb notch", "the board between them would tear")
   }
 

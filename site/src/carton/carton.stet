@@ -32,7 +32,7 @@ pub type Carton {
   // A refusal only says that a window comes near something if it crosses nothing at all.
   claim if @window is :refused(why) { why.crosses != is_clear(area(@design), @design, @pattern) }
   // One that would cross a crease or a glue area gets that as its reason, and not a lesser one.
-  claim if @window is :refused(why) and why.obstacle is :edge | :thumb_notch {
+  claim if @window is :refused(why) and why.obstacle is :edge | :off_wall | :thumb_notch {
     misses_joints(area(@design), @pattern)
   }
   // A window is only refused for something that's really in its way.

@@ -12,7 +12,7 @@ import ./pattern { Pattern }
 pub const margin = 4 * mm
 
 // A crease is named by its two panels, and a glue area by the panel that it's on.
-pub type Obstacle = crease(Part, Part) | glue(Part) | edge | thumb_notch
+pub type Obstacle = crease(Part, Part) | glue(Part) | edge | off_wall | thumb_notch
 
 // If the window doesn't cross the obstacle, it comes within the margin of it.
 pub data Refusal { obstacle: Obstacle, crosses: Bool }
@@ -42,7 +42,7 @@ pub fn refusal(design: Design, pattern: Pattern) -> Refusal? {
 fn obstacle_in(rect: Rect, design: Design, pattern: Pattern) -> Obstacle? {
   claim if result is some(obstacle) { is_in(obstacle, rect, design, pattern) }
   claim if result is none { is_clear(rect, design, pattern) }
-  claim if result is some(:edge | :thumb_notch) { misses_joints(rect, pattern) }
+  claim if result is some(:edge | :off_wall | :thumb_notch) { misses_joints(rect, pattern) }
 
   for panel in pattern.panels {
     if panel.crease is some(crease) and crease.line.overlaps(rect) {
@@ -53,6 +53,7 @@ fn obstacle_in(rect: Rect, design: Design, pattern: Pattern) -> Obstacle? {
   }
 
   wall = design.window.wall
+  if not layout.face(design, wall).overlaps(rect) { return :off_wall }
   if not layout.face(design, wall).contains(rect) { return :edge }
   if outlines.thumb_notch(design, wall) is some(notch) and notch.overlaps(rect) {
     return :thumb_notch
@@ -86,6 +87,7 @@ pub spec fn is_in(obstacle: Obstacle, rect: Rect, design: Design, pattern: Patte
       panel.part == part and panel.glue?.area.overlaps(rect) == true
     }
     :edge => face.overlaps(rect) and not face.contains(rect)
+    :off_wall => not face.overlaps(rect)
     :thumb_notch => outlines.thumb_notch(design, design.window.wall)?.overlaps(rect) == true
   }
 }

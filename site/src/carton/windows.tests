@@ -33,7 +33,7 @@ test "a hang tab's glue takes the top of the back" {
 
 test "a window keeps off the thumb notch, and stays on its wall" {
   expect refusal_of(WindowPlan { ..small, up: 36 * mm })?.obstacle == :thumb_notch
-  expect refusal_of(WindowPlan { ..small, up: 200 * mm })?.obstacle == :edge
+  expect refusal_of(WindowPlan { ..small, up: 200 * mm })?.obstacle == :off_wall
 }
 
 test "a window that's too large is fitted to all of the free room" {
