@@ -76,16 +76,32 @@ test "a click doesn't round off a place that was typed" {
   expect shift(tab) == ("1.25", "-12")
 }
 
-test "a finger drags it too, and a touch that's interrupted changes nothing" {
+fn open_touch_screen() -> BrowserTab {
   tab = open_blank_tab()
   tab.add_touch_screen()
   tab.resize(1440, 900)
   tab.visit("/")
+  tab
+}
+
+test "a finger drags it too, and a touch that's interrupted changes nothing" {
+  tab = open_touch_screen()
   hold = find(tab, "#window")
   tab.finger_down(css(".mat"), hold.x, hold.y)
   tab.finger_move(css(".mat"), hold.x, hold.y - 20.0 * hold.scale)
   expect shift(tab) == ("0", "8")
   tab.cancel_touch()
+  expect shift(tab) == ("0", "-12")
+}
+
+test "a pinch that starts on the window doesn't throw it" {
+  tab = open_touch_screen()
+  hold = find(tab, "#window")
+  tab.finger_down(css(".mat"), hold.x, hold.y - 25.0)
+  tab.finger_down(css(".mat"), hold.x, hold.y + 25.0, finger: 2)
+  tab.finger_move(css(".mat"), hold.x, hold.y - 28.0)
+  tab.finger_up()
+  tab.finger_up(finger: 2)
   expect shift(tab) == ("0", "-12")
 }
 
