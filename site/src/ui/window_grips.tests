@@ -105,6 +105,28 @@ test "a pinch that starts on the window doesn't throw it" {
   expect shift(tab) == ("0", "-12")
 }
 
+test "two fingers on any of its grips change nothing, and one can still drag it afterward" {
+  set_time_limit(120s)
+  (tab, mat) = (open_touch_screen(), css(".mat"))
+  grips = [find(tab, "#window"), find(tab, "#corner")]
+  for (first, second) in [(0, 0), (0, 1), (1, 0), (1, 1)] {
+    holds = [grips[first], grips[second]]
+    for order in [[0, 1], [1, 0]] {
+      for i, hold in holds { tab.finger_down(mat, hold.x, hold.y, finger: i + 1) }
+      for i in order {
+        tab.finger_move(mat, holds[i].x, holds[i].y - 20.0, finger: i + 1)
+        tab.finger_up(finger: i + 1)
+        expect tab.is_disabled("Undo") and shift(tab) == ("0", "-12")
+      }
+    }
+  }
+
+  tab.finger_down(mat, grips[0].x, grips[0].y)
+  tab.finger_move(mat, grips[0].x, grips[0].y - 20.0 * grips[0].scale)
+  tab.finger_up()
+  expect shift(tab) == ("0", "8")
+}
+
 test "a whole drag is one step to undo" {
   tab = open_page()
   hold = grab(tab, "#window")
