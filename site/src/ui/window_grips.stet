@@ -5,6 +5,11 @@ import ../carton/windows
 import ../editor
 import ../svg
 
+// The pointer that has hold of either grip, and where it was pressed.
+data Press { id: Int, x: F64, y: F64 }
+
+var held: Press? = none
+
 // The window that was asked for, to take hold of. `frame` is the part of the sheet that's drawn.
 pub view WindowGrips(frame: Rect) {
   live area = windows.area(editor.design)
@@ -26,19 +31,21 @@ pub view WindowGrips(frame: Rect) {
 }
 
 view Handle(grip: Grip, frame: Rect, children: view()) {
-  var start: (F64, F64)? = none
-
   fn press(event: PointerEvent) {
     if event.button != 0 { return }
 
     // Otherwise the whole pattern would be panned as well.
     event.stop_propagation()
-    @start = (event.client_x, event.client_y)
+
+    // A second finger means a pinch, which isn't meant to move the window.
+    if @held is some(first) and first.id != event.id { return cancel() }
+    @held = Press { id: event.id, x: event.client_x, y: event.client_y }
     editor.grab_window(grip)
   }
 
   fn move(event: PointerEvent) {
-    (x, y) = @start else return
+    Press { id, x, y } = @held else return
+    if id != event.id { return }
     drawn = page.rect("#pattern") else return
     scale = max(F64(frame.width()) / drawn.width, F64(frame.height()) / drawn.height)
     right = ((event.client_x - x) * scale).round().to_int() else return
@@ -46,13 +53,23 @@ view Handle(grip: Grip, frame: Rect, children: view()) {
     editor.drag_window(right, up)
   }
 
+  fn drop() {
+    @held = none
+    editor.drop_window()
+  }
+
+  fn cancel() {
+    @held = none
+    editor.cancel_drag()
+  }
+
   // Browsers ignore touch-action inside an SVG, so the touch itself is kept from scrolling.
   <g
     on.touchstart={event.prevent_default()}
     on.pointerdown={press(event)}
     on.pointermove={move(event)}
-    on.pointerup={if @start.take() is not none { editor.drop_window() }}
-    on.pointercancel={if @start.take() is not none { editor.cancel_drag() }}
+    on.pointerup={if @held?.id == event.id { drop() }}
+    on.pointercancel={if @held?.id == event.id { cancel() }}
   >
     children()
   </g>
