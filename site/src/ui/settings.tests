@@ -29,6 +29,14 @@ test "an impossible size is explained, and changes nothing" {
   expect alerts(tab).is_empty()
 }
 
+test "a size that was refused in millimeters isn't said to be refused in inches" {
+  tab = open_page()
+  enter(tab, "Width", "3")
+  expect alerts(tab).size == 1
+  tab.click("in")
+  expect alerts(tab).is_empty()
+}
+
 test "inches are shown and read, and switching units loses nothing" {
   tab = open_page()
   tab.click("in")
