@@ -37,6 +37,28 @@ test "a size that was refused in millimeters isn't said to be refused in inches"
   expect alerts(tab).is_empty()
 }
 
+fn numbers_in(message: Str) -> List<F64> {
+  message.replace("“", "").replace("”", "").split(' ').list().filter_map(it => it.to_float())
+}
+
+test "no field ever turns down a number that's within the limits that it gives" {
+  set_time_limit(120s)
+  tab = open_page()
+  for (unit, typed) in [("in", "3"), ("mm", "20")] {
+    for field in ["Depth", "Thickness", "Gap on each side", "Window height", "Shift up"] {
+      enter(tab, field, typed)
+    }
+
+    before = alerts(tab)
+    tab.click(unit)
+    expect before.size >= 3
+    for it in before + alerts(tab) {
+      [refused, least, most, _] = numbers_in(it) else panic("a message has four numbers")
+      expect refused < least or refused > most
+    }
+  }
+}
+
 test "inches are shown and read, and switching units loses nothing" {
   tab = open_page()
   tab.click("in")
