@@ -15,7 +15,7 @@ pub view LengthField(
   var mistake: Text? = none
 
   task forget_mistake {
-    restart on length
+    restart on length, editor.unit
 
     @mistake = none
   }
