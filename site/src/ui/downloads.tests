@@ -42,7 +42,7 @@ test "a refused window is pointed out, and left out of the file until it fits" {
     == [1, 2]
 }
 
-test "the guides can be left out, which keeps the creases" {
+test "the guides can be left out, which keeps the creases, so the dialog says to score those" {
   tab = open_page()
   tab.click("Get the pattern")
   tab.click("Download DXF")
@@ -51,6 +51,8 @@ test "the guides can be left out, which keeps the creases" {
   layers =
     tab.downloads().map(file => ["CREASE", "GLUE", "UPRIGHT"].count(it => file.text().contains(it)))
   expect layers == [3, 1]
+  expect tab.has_text(css("dialog"), "Set your machine to score the creases")
+  expect not tab.has_text(css("dialog"), "cuts along every line")
 }
 
 // Each writer's own tests read its file back, so this shows that the page gives them all they need.
