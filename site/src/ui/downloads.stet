@@ -45,7 +45,7 @@ pub view Downloads() {
             is_on={@has_guides}
             on.switch={@has_guides = value}
           />
-          <p>"Turn this off for a machine that cuts along every line that it’s given."</p>
+          <p>"Turn this off to get just the cuts and the creases."</p>
         </section>
       </div>
     </dialog.Dialog>
@@ -81,7 +81,9 @@ view ToCut() {
   <section>
     <h3>"Add artwork, or cut by machine"</h3>
     <p>
-      "Cuts and creases are on separate layers, in millimeters. Try one carton before you cut many."
+      "Cuts and creases are on separate layers, in millimeters. "
+      "Set your machine to score the creases, or it will cut the carton apart. "
+      "Try one carton before you cut many."
     </p>
     <div class="fields">
       <button on.click={download(svg_file.write(@dieline), "svg", "image/svg+xml")}>

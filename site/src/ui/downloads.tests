@@ -52,7 +52,6 @@ test "the guides can be left out, which keeps the creases, so the dialog says to
     tab.downloads().map(file => ["CREASE", "GLUE", "UPRIGHT"].count(it => file.text().contains(it)))
   expect layers == [3, 1]
   expect tab.has_text(css("dialog"), "Set your machine to score the creases")
-  expect not tab.has_text(css("dialog"), "cuts along every line")
 }
 
 // Each writer's own tests read its file back, so this shows that the page gives them all they need.
