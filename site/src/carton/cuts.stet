@@ -12,11 +12,13 @@ pub fn contour(pattern: Pattern) -> List<Point> {
   }
 
   var line: List<Point> = [edges[0].from, edges[0].to]
-  for count in 2..edges.size {
+  for count in 2..=edges.size {
+    if line[count - 1] == line[0] { panic("the pattern's edge is more than one line") }
     [a, b] = neighbors[line[count - 1]] else panic("the pattern's edge forks or breaks off")
     line.push(if a == line[count - 2] { b } else { a })
   }
 
+  if line.pop() != edges[0].from { panic("the pattern's edge doesn't close") }
   line
 }
 

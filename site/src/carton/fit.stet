@@ -256,6 +256,17 @@ pub proof fn a_tuck_lies_against_the_far_wall(design: Design, end: End) {
   claim lid.left <= product_space(design).left and lid.right >= product_space(design).right
 }
 
+// A sliver in the right plane would pass that, and hold nothing shut.
+pub proof fn a_tuck_is_large_enough_to_hold(design: Design, end: End) {
+  require has_tuck(design, end)
+
+  spec tuck = solid(design, :tuck(end))
+  spec wall = solid(design, :wall(lid_wall(design, end).opposite()))
+  claim min(tuck.top, wall.top) - max(tuck.bottom, wall.bottom) >= 2 * 4500
+  claim is_play(solid(design, :seam).left - tuck.right)
+  claim is_play(tuck.left - solid(design, :wall(:left)).right - 2 * design.thickness)
+}
+
 spec fn back_of_opening(design: Design, end: End) -> Int {
   solid(design, if design.has_hang_tab and end == :top { :tab_liner } else { :wall(:back) }).front
 }
