@@ -120,3 +120,9 @@ test "a window stays on its own side of the thumb notch" {
   expect fitted(Design { width: 100 * mm, height: 13 * mm, window: high })
     == WindowPlan { ..high, up: 2 * mm }
 }
+
+test "a window isn't fitted in front of a tuck" {
+  // The tuck comes down to 30.75 mm above the middle of the front.
+  high = Design { wants_thumb_notch: false, window: WindowPlan { up: each(22, 30) * mm } }
+  expect fitted(high) == WindowPlan { up: 10_500 }
+}

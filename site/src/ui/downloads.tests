@@ -1,6 +1,7 @@
 import test_tabs { css }
 import ../carton/carton { Carton }
-import ./steps { enter, open_design, open_page, unusual }
+import ../carton/design { Design, WindowPlan }
+import ./steps { alerts, enter, open_design, open_page, unusual }
 
 with test_tabs
 
@@ -73,4 +74,23 @@ test "each button gives the whole file, and leaving out the guides loses no cut 
   }
 
   expect tab.downloads().map(it => it.text()) == wanted
+}
+
+test "a window that a tuck hides is in all three files, with a warning on the page and the dialog" {
+  tab = open_page()
+  expect alerts(tab).is_empty()
+  tab.click("Thumb notch")
+  enter(tab, "Shift up", "22")
+  expect alerts(tab) == ["The top tuck will hide 11.25 mm of the window."]
+  tab.click("in")
+  tab.click("Get the pattern")
+  expect alerts(tab) == ["The top tuck will hide 0.443 in of the window."]
+  expect tab.texts(css("dialog [role=alert]")) == alerts(tab)
+
+  for kind in ["PDF", "SVG", "DXF"] { tab.click("Download {kind}") }
+  high = Design { wants_thumb_notch: false, wants_window: true, window: WindowPlan { up: 22_000 } }
+  lines = Dieline(Carton(high))
+  expect lines.cuts.size == 2
+  expect tab.downloads().map(it => it.text())
+    == [pdf_file.write(lines, :a4, :inches), svg_file.write(lines), dxf_file.write(lines)]
 }
