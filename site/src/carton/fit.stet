@@ -11,10 +11,10 @@ import ./parts { End, Part, flap_at, has_part, has_tuck, lid_wall, parent_of }
 
 part proofs/fit
 
-spec data Block { left: Int, right: Int, bottom: Int, top: Int, front: Int, back: Int }
+pub spec data Block { left: Int, right: Int, bottom: Int, top: Int, front: Int, back: Int }
 
 // Blocks that only touch don't collide.
-spec fn collide(a: Block, b: Block) -> Bool {
+pub spec fn collide(a: Block, b: Block) -> Bool {
   a.left < b.right
     and b.left < a.right
     and a.bottom < b.top
@@ -24,13 +24,13 @@ spec fn collide(a: Block, b: Block) -> Bool {
 }
 
 // Where all of a part's rectangle is, once the carton is closed.
-spec fn solid(design: Design, part: Part) -> Block {
+pub spec fn solid(design: Design, part: Part) -> Block {
   opaque
 
   folded(design, part, bounds(design, part))
 }
 
-spec fn folded(design: Design, part: Part, rect: Rect) -> Block {
+pub spec fn folded(design: Design, part: Part, rect: Rect) -> Block {
   flat = Block {
     left: 2 * rect.left,
     right: 2 * rect.right,
@@ -142,7 +142,7 @@ pub proof fn no_board_runs_into_board(design: Design, a: Part, b: Part) {
 }
 
 // The product and its gap. They touch the left wall, and the front or a tuck that's behind it.
-spec fn product_space(design: Design) -> Block {
+pub spec fn product_space(design: Design) -> Block {
   gaps = 2 * design.clearance
   left = solid(design, :wall(:left)).right
   is_lined = any end: End { has_tuck(design, end) and lid_wall(design, end) == :back }

@@ -59,3 +59,37 @@ test "the window is cut where its numbers say" {
   // The middle of the front is at (131, 45), and the tip is 20 mm below the middle of the heart.
   expect tab.count(css("#pattern .cut[d$='L128 -30Z']")) == 1
 }
+
+test "with any closures, a window on any wall is warned of just the tucks that go behind it" {
+  set_time_limit(120s)
+  tab = open_page()
+  tab.click("Thumb notch")
+  for (field, text) in [("Depth", "40"), ("Window width", "5"), ("Window height", "60")] {
+    enter(tab, field, text)
+  }
+
+  // The window goes from 17 to 77 mm up a space of 90 mm, and each tuck takes 19.25 mm of that.
+  enter(tab, "Shift right", "-8")
+  enter(tab, "Shift up", "2")
+  top = "The top tuck will hide 6.25 mm of the window."
+  bottom = "The bottom tuck will hide 2.25 mm of the window."
+  steps: List<(Text, Text, Text)> = [
+    ("Reverse tuck", top, bottom),
+    ("Hanging tab", bottom, top),
+    ("Straight tuck", "", "{top} {bottom}"),
+    ("Hanging tab", "{top} {bottom}", ""),
+    ("Glued top", bottom, ""),
+    ("Snap lock", "", ""),
+    ("Tuck lid", top, ""),
+  ]
+
+  for (choice, in_front, at_back) in steps {
+    tab.click(choice)
+    seen = ["Front", "Back", "Left side", "Right side"].map(wall => {
+      tab.click(css("label", text: wall))
+      alerts(tab).join("|")
+    })
+
+    expect seen == [in_front, at_back, "", ""]
+  }
+}
