@@ -1,7 +1,8 @@
-// Why a window was refused, in words.
+// Why a window was refused, or what hides it, in words.
+import ./carton/carton { Carton }
 import ./carton/design { Design }
 import ./carton/names
-import ./carton/parts { Part }
+import ./carton/parts { End, Part }
 import ./carton/windows { Refusal, margin }
 import ./units { Unit }
 
@@ -18,6 +19,14 @@ pub fn explain(refusal: Refusal, design: Design, unit: Unit) -> Text {
 
   trouble = if refusal.crosses { "cross" } else { "come within {unit.show(margin)} of" }
   "It would {trouble} {obstacle}, so {harm}."
+}
+
+pub fn warning(carton: Carton, unit: Unit) -> Text? {
+  sentences = End.all.filter(end => carton.hidden_by(end) > 0).map(end => {
+    "The {end.name} tuck will hide {unit.show_positive(carton.hidden_by(end))} of the window."
+  })
+
+  if sentences.is_empty() { none } else { sentences.join(" ") }
 }
 
 fn the(design: Design, part: Part) -> Text {

@@ -30,3 +30,17 @@ test "a window that's wholly off its wall isn't said to cross its edge" {
 test "the margin is given in the chosen unit" {
   expect reason(29, unit: :inches)?.starts_with("It would come within 0.157 in of") == true
 }
+
+fn warning_at(up: i16, unit: Unit) -> Text? {
+  design = Design { bottom: :straight_tuck, wants_window: true, window: WindowPlan { up } }
+  warning(Carton(design), unit)
+}
+
+test "a tuck that touches the window hides nothing, and one that hides a sliver doesn't hide 0" {
+  expect warning_at(-10_750, :millimeters) is none
+  expect warning_at(-10_751, :millimeters)
+    == "The bottom tuck will hide less than 0.01 mm of the window."
+  expect warning_at(-10_760, :millimeters) == "The bottom tuck will hide 0.01 mm of the window."
+  expect warning_at(-10_760, :inches)
+    == "The bottom tuck will hide less than 0.001 in of the window."
+}

@@ -23,6 +23,12 @@ pub fn Unit.number(self, length: Microns) -> Text {
 
 pub fn Unit.show(self, length: Microns) -> Text { "{@number(length)} {@symbol}" }
 
+// Shows a length that's more than nothing, even if it would be rounded to 0.
+pub fn Unit.show_positive(self, length: Microns) -> Text {
+  if @number(length) != "0" { return @show(length) }
+  "less than 0.{Int(1).zero_pad(@places)} {@symbol}"
+}
+
 pub fn Unit.show_size(self, lengths: [Microns]) -> Text {
   "{lengths.map(length => @number(length)).join(" × ")} {@symbol}"
 }

@@ -2,10 +2,10 @@
 // is drawn from one of these.
 import ./curves { fills }
 import ./design { Design }
-import ./geometry { Point, Rect }
+import ./geometry { Microns, Point, Rect }
 import ./layout
 import ./outlines
-import ./parts
+import ./parts { End }
 import ./pattern { Panel, Pattern }
 import ./windows { Refusal, area, is_clear, is_in, margin, misses_joints }
 
@@ -59,6 +59,15 @@ fn window_for(design: Design, pattern: Pattern) -> WindowState {
   if not design.wants_window { return :unwanted }
   if windows.refusal(design, pattern) is some(why) { return :refused(why) }
   :cut(windows.outline(design.window.shape, area(design)))
+}
+
+// How much of the window's height is hidden by the tuck at one end.
+pub fn Carton.hidden_by(self, end: End) -> Microns {
+  claim never panics
+
+  if @window is not :cut(_) { return 0 }
+  tuck = layout.over_tuck(@design, end, @design.window.wall) else return 0
+  if tuck.overlaps(area(@design)) { tuck.intersection(area(@design)).height() } else { 0 }
 }
 
 pub spec fn Carton.has_hole(self, ring: List<Point>) -> Bool {

@@ -1,5 +1,6 @@
 // Looks through the window of the carton that fit.stet folds shut, to prove what a tuck hides.
 // Nothing here is built into the page.
+import ./carton { Carton }
 import ./design { Design, WindowPlan }
 import ./fit { Block, collide, folded, product_space, solid }
 import ./parts { End, has_tuck }
@@ -21,6 +22,12 @@ spec fn line_of_sight(design: Design) -> Block {
     :left => Block { ..pane, right: space.left }
     :right => Block { ..pane, left: space.right }
   }
+}
+
+// A warning's figure is just what a tuck hides of a window that's cut.
+pub proof fn a_warning_is_exact(carton: Carton, end: End) {
+  spec hidden = if carton.window is :cut(_) { in_the_way(carton.design, end) } else { 0 }
+  claim 2 * carton.hidden_by(end) == hidden
 }
 
 spec fn has_clear_view(plan: WindowPlan, design: Design) -> Bool {

@@ -160,6 +160,17 @@ fn tuck_bounds(design: Design, end: End) -> Rect {
   between_sides(design, beyond(lid, end, reach))
 }
 
+// The part of a wall that has a tuck behind it, once the carton is closed.
+pub fn over_tuck(design: Design, end: End, wall: Wall) -> Rect? {
+  if not tucks_behind(design, end, wall) { return none }
+  (hinged, reach) = (face(design, lid_wall(design, end)), tuck_bounds(design, end).height())
+  rect = between_sides(design, face(design, wall))
+  match end {
+    :top => Rect { ..rect, bottom: hinged.top - reach, top: hinged.top }
+    :bottom => Rect { ..rect, bottom: hinged.bottom, top: hinged.bottom + reach }
+  }
+}
+
 // The liner goes on down inside the carton, so that the tab doesn't bend at its foot.
 fn liner_bounds(design: Design) -> Rect {
   reach = tab_height + 2 * design.thickness + min(10 * mm, design.height / 4)

@@ -8,7 +8,7 @@ import ../files/pdf_file
 import ../files/svg_file
 import ../files/tiling { Paper, Tiling }
 import ./fields { Switch, Tiles }
-import ./window_settings { RefusalNotice }
+import ./window_settings { WindowNotice }
 
 var is_open = false
 var paper = Paper.a4
@@ -36,7 +36,7 @@ pub view Downloads() {
             <Icon name={icons.x}/>
           </button>
         </header>
-        <RefusalNotice/>
+        <WindowNotice/>
         <ToPrint/>
         <ToCut/>
         <section>

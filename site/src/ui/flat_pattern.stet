@@ -4,7 +4,7 @@ import ../editor
 import ../svg
 import ./figures { Figures }
 import ./window_grips { WindowGrips }
-import ./window_settings { RefusalNotice }
+import ./window_settings { WindowNotice }
 
 pub view FlatPattern() {
   live dieline = Dieline(editor.carton)
@@ -23,7 +23,7 @@ pub view FlatPattern() {
           if editor.design.wants_window { <WindowGrips frame={@frame}/> }
         </svg>
       </Zoomable>
-      <div class="notice"><RefusalNotice/></div>
+      <div class="notice"><WindowNotice/></div>
     </div>
     <footer>
       <Legend/>

@@ -85,10 +85,19 @@ view Measurements() {
   </div>
 }
 
-pub view RefusalNotice() {
-  :refused(why) = editor.carton.window else return
+pub view WindowNotice() {
+  if editor.carton.window is :refused(why) {
+    <RefusalNotice why={why}/>
+  } else if reasons.warning(editor.carton, editor.unit) is some(warning) {
+    <div class="trouble warning">
+      <Icon name={icons.triangle_alert}/>
+      <p role="alert">{warning}</p>
+    </div>
+  }
+}
 
-  <div class="refusal">
+view RefusalNotice(why: windows.Refusal) {
+  <div class="trouble">
     <Icon name={icons.triangle_alert}/>
     <p role="alert">
       <b>"The window won’t be cut. "</b>{reasons.explain(why, editor.design, editor.unit)}

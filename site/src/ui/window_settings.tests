@@ -68,11 +68,11 @@ test "with any closures, a window on any wall is warned of just the tucks that g
     enter(tab, field, text)
   }
 
-  // The window goes from 17 to 77 mm up a space of 90 mm, and each tuck takes 19.25 mm of that.
+  // The window goes from 16 to 76 mm up a space of 90 mm, and each tuck takes 19.25 mm of that.
   enter(tab, "Shift right", "-8")
-  enter(tab, "Shift up", "2")
-  top = "The top tuck will hide 6.25 mm of the window."
-  bottom = "The bottom tuck will hide 2.25 mm of the window."
+  enter(tab, "Shift up", "1")
+  top = "The top tuck will hide 5.25 mm of the window."
+  bottom = "The bottom tuck will hide 3.25 mm of the window."
   steps: List<(Text, Text, Text)> = [
     ("Reverse tuck", top, bottom),
     ("Hanging tab", bottom, top),
@@ -92,4 +92,12 @@ test "with any closures, a window on any wall is warned of just the tucks that g
 
     expect seen == [in_front, at_back, "", ""]
   }
+}
+
+test "the soap's window is hidden a little whenever the bottom tuck goes behind its wall" {
+  tab = open_page()
+  tab.click(css("label", text: each("Straight tuck", "Back", "Hanging tab")))
+  expect alerts(tab) == ["The bottom tuck will hide 1.25 mm of the window."]
+  enter(tab, "Shift up", "-10.75")
+  expect alerts(tab).is_empty()
 }
