@@ -1,7 +1,7 @@
 // A design together with its pattern, and what became of its window. Every picture and every file
 // is drawn from one of these.
 import ./curves { fills }
-import ./design { Design }
+import ./design { Design, WindowPlan }
 import ./geometry { Microns, Point, Rect }
 import ./layout
 import ./outlines
@@ -68,6 +68,16 @@ pub fn Carton.hidden_by(self, end: End) -> Microns {
   if @window is not :cut(_) { return 0 }
   tuck = layout.over_tuck(@design, end, @design.window.wall) else return 0
   if tuck.overlaps(area(@design)) { tuck.intersection(area(@design)).height() } else { 0 }
+}
+
+// The window that "Make it fit" offers. One that's already cut is only changed for a clear one.
+pub fn Carton.fitted_window(self) -> WindowPlan? {
+  claim never panics
+
+  // So all that's proved of `fitted` holds for the button.
+  claim result == windows.fitted(@design) or (result is none and @window is :cut(_))
+
+  if @window is :cut(_) { windows.nearest(@design, :avoided) } else { windows.fitted(@design) }
 }
 
 pub spec fn Carton.has_hole(self, ring: List<Point>) -> Bool {

@@ -3,8 +3,9 @@
 import ./carton { Carton }
 import ./design { Design, WindowPlan }
 import ./fit { Block, collide, folded, product_space, solid }
+import ./layout
 import ./parts { End, has_tuck }
-import ./windows { area, fitted, is_allowed }
+import ./windows { area, has_place, is_allowed }
 
 // How much of a tuck's height is between the window and the product. It's doubled, as in a Block.
 spec fn in_the_way(design: Design, end: End) -> Int {
@@ -35,8 +36,45 @@ spec fn has_clear_view(plan: WindowPlan, design: Design) -> Bool {
   is_allowed(plan, design) and in_the_way(placed, :top) == 0 and in_the_way(placed, :bottom) == 0
 }
 
-// "Make it fit" leaves nothing hidden, if the wall has a clear place for any window at all.
-pub proof fn fitting_clears_the_tucks(design: Design, plan: WindowPlan) {
-  require plan.wall == design.window.wall and has_clear_view(plan, design)
-  claim fitted(design) is some(found) and has_clear_view(found, design)
+// If the wall has a clear place for any window at all, "Make it fit" leaves nothing hidden. If that
+// place is large enough, the window keeps its size.
+pub proof fn fitting_clears_the_tucks(carton: Carton, plan: WindowPlan) {
+  spec asked = carton.design.window
+
+  require plan.wall == asked.wall and has_clear_view(plan, carton.design)
+
+  claim carton.fitted_window() is some(found)
+    and has_clear_view(found, carton.design)
+    and if (plan.width, plan.height) == (asked.width, asked.height) {
+      (found.width, found.height) == (asked.width, asked.height)
+    }
+
+  clear_places_have_clear_views(plan, carton.design)
+  if carton.fitted_window() is some(found) { clear_places_have_clear_views(found, carton.design) }
+}
+
+// A warning never offers a window that would be hidden too.
+pub proof fn a_warning_only_offers_a_clear_window(carton: Carton) {
+  require carton.window is :cut(_)
+  claim if carton.fitted_window() is some(found) { has_clear_view(found, carton.design) }
+
+  if carton.fitted_window() is some(found) { clear_places_have_clear_views(found, carton.design) }
+}
+
+// Fitting looks at the flat sheet, so this shows that it agrees with the closed carton.
+proof fn clear_places_have_clear_views(plan: WindowPlan, design: Design) {
+  require plan.wall == design.window.wall
+  claim has_place(plan, design, :avoided) == has_clear_view(plan, design)
+
+  if is_allowed(plan, design) {
+    a_tuck_hides_what_is_over_it(Design { ..design, window: plan }, :top)
+    a_tuck_hides_what_is_over_it(Design { ..design, window: plan }, :bottom)
+  }
+}
+
+proof fn a_tuck_hides_what_is_over_it(design: Design, end: End) {
+  require layout.face(design, design.window.wall).contains(area(design).grown(windows.margin))
+
+  spec is_over = layout.over_tuck(design, end, design.window.wall)?.overlaps(area(design)) == true
+  claim (in_the_way(design, end) != 0) == is_over
 }

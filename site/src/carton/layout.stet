@@ -162,6 +162,8 @@ fn tuck_bounds(design: Design, end: End) -> Rect {
 
 // The part of a wall that has a tuck behind it, once the carton is closed.
 pub fn over_tuck(design: Design, end: End, wall: Wall) -> Rect? {
+  claim never panics
+
   if not tucks_behind(design, end, wall) { return none }
   (hinged, reach) = (face(design, lid_wall(design, end)), tuck_bounds(design, end).height())
   rect = between_sides(design, face(design, wall))

@@ -5,7 +5,7 @@ import ./geometry { Microns, Point, Rect, mm }
 import ./layout
 import ./markings
 import ./outlines
-import ./parts { Part }
+import ./parts { End, Part }
 import ./pattern { Pattern }
 
 // A narrower strip of board than this, beside a window, would tear or buckle as it's folded.
@@ -92,8 +92,7 @@ pub spec fn is_in(obstacle: Obstacle, rect: Rect, design: Design, pattern: Patte
   }
 }
 
-// The window, moved and if need be made smaller, so that it's allowed on the same wall. It's none
-// if that wall is too small.
+// What "Make it fit" makes of a refused window. It's none if the wall is too small for any.
 pub fn fitted(design: Design) -> WindowPlan? {
   spec asked = design.window
   claim never panics
@@ -108,16 +107,45 @@ pub fn fitted(design: Design) -> WindowPlan? {
     every plan: WindowPlan { plan.wall != asked.wall or not is_allowed(plan, design) }
   }
 
-  // It's only made smaller if there's no place on the wall for its size.
+  // It's only made smaller if there's no place on the wall for its size, or to clear a tuck.
   claim every plan: WindowPlan {
     if plan.wall == asked.wall and size_of(plan) == size_of(asked) and is_allowed(plan, design) {
-      result is some(found) and size_of(found) == size_of(asked)
+      result is some(found)
+        and (size_of(found) == size_of(asked) or has_place(found, design, :avoided))
     }
   }
 
-  room = free_room(design)
+  nearest(design, :avoided) else nearest(design, :ignored)
+}
+
+pub type Tucks = avoided | ignored
+
+// The window, moved and if need be made smaller, so that it has a place on the same wall. It's none
+// if that wall has no place for any.
+pub fn nearest(design: Design, tucks: Tucks) -> WindowPlan? {
+  spec asked = design.window
+  claim never panics
+  claim if result is some(plan) {
+    has_place(plan, design, tucks)
+      and plan.shape == asked.shape
+      and plan.width <= asked.width
+      and plan.height <= asked.height
+  }
+
+  claim if result is none {
+    every plan: WindowPlan { not has_place(plan, design, tucks) }
+  }
+
+  // If there's a place for its size, it keeps that size, and goes no farther than to that place.
+  claim every plan: WindowPlan {
+    if size_of(plan) == size_of(asked) and has_place(plan, design, tucks) {
+      result is some(found) and is_as_near(found, plan, asked)
+    }
+  }
+
+  room = if tucks == :avoided { room_between_tucks(design) } else { free_room(design) }
   notch = outlines.thumb_notch(design, design.window.wall) else return fitted_in(room, design)
-  under = fitted_in(Rect { ..room, top: notch.bottom }, design)
+  under = fitted_in(Rect { ..room, top: min(room.top, notch.bottom) }, design)
   right = fitted_in(Rect { ..room, left: notch.right }, design)
   left = fitted_in(Rect { ..room, right: notch.left }, design)
   nearer(design.window, under, nearer(design.window, right, left))
@@ -141,6 +169,26 @@ fn difference(a: WindowPlan, b: WindowPlan) -> Microns {
 }
 
 fn size_of(plan: WindowPlan) -> (Microns, Microns) { (plan.width, plan.height) }
+
+// Rounding may add half a millimeter across, and as much up or down.
+spec fn is_as_near(found: WindowPlan, other: WindowPlan, asked: WindowPlan) -> Bool {
+  size_of(found) == size_of(asked) and distance(found, asked) <= distance(other, asked) + mm
+}
+
+spec fn distance(a: WindowPlan, b: WindowPlan) -> Microns {
+  (a.across - b.across).abs() + (a.up - b.up).abs()
+}
+
+pub spec fn has_place(plan: WindowPlan, design: Design, tucks: Tucks) -> Bool {
+  plan.wall == design.window.wall
+    and is_allowed(plan, design)
+    and (tucks == :ignored or not is_over_a_tuck(area(Design { ..design, window: plan }), design))
+}
+
+spec fn is_over_a_tuck(rect: Rect, design: Design) -> Bool {
+  layout.over_tuck(design, :top, design.window.wall)?.overlaps(rect) == true
+    or layout.over_tuck(design, :bottom, design.window.wall)?.overlaps(rect) == true
+}
 
 pub spec fn is_allowed(plan: WindowPlan, design: Design) -> Bool {
   is_free(area(Design { ..design, window: plan }).grown(margin), design)
@@ -183,6 +231,16 @@ proof fn free_board_has_no_joint(rect: Rect, design: Design, part: Part) {
 }
 
 fn fitted_in(board: Rect, design: Design) -> WindowPlan? {
+  spec asked = design.window
+  spec is_on_wall = layout.face(design, asked.wall).contains(board)
+  claim every other: WindowPlan {
+    frame = area(Design { ..design, window: other }).grown(margin)
+    is_alike = other.wall == asked.wall and size_of(other) == size_of(asked)
+    if is_on_wall and is_alike and board.contains(frame) {
+      result is some(found) and is_as_near(found, other, asked)
+    }
+  }
+
   (plan, room) = (design.window, board.grown(-margin))
   middle = middle_of(design, plan.wall)
   (width, across) = squeeze(plan.width, plan.across, room.left - middle.x, room.right - middle.x)
@@ -224,6 +282,29 @@ fn free_room(design: Design) -> Rect {
   if markings.landing(design, wall) is some(glue) {
     // The seam lands along the right side's far edge, and a tab's liner along the top of the back.
     if wall == :right { room.right = glue.left } else { room.top = glue.bottom }
+  }
+
+  room
+}
+
+// A tuck needs no margin, so a window's margin may lie over one.
+fn room_between_tucks(design: Design) -> Rect {
+  claim never panics
+  claim free_room(design).contains(result) and result.has_area()
+  claim every frame: Rect {
+    if can_frame_a_window(frame) and free_room(design).contains(frame) {
+      result.contains(frame) != is_over_a_tuck(frame.grown(-margin), design)
+    }
+  }
+
+  wall = design.window.wall
+  var room = free_room(design)
+  if layout.over_tuck(design, :top, wall) is some(tuck) {
+    room.top = min(room.top, tuck.bottom + margin)
+  }
+
+  if layout.over_tuck(design, :bottom, wall) is some(tuck) {
+    room.bottom = max(room.bottom, tuck.top - margin)
   }
 
   room

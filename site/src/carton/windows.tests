@@ -97,7 +97,8 @@ const least = WindowPlan { width: 5 * mm, height: 5 * mm, across: 0, up: 0 }
 test "a front that's too low for a window under its thumb notch gets one beside it" {
   low = Design { width: 100 * mm, height: 13 * mm }
   expect refusal_of(WindowPlan { ..least, across: 25 * mm }, low) is none
-  expect fitted(low) == WindowPlan { height: 8500, across: 26 * mm, up: 250 }
+  expect nearest(low, :ignored) == WindowPlan { height: 8500, across: 26 * mm, up: 250 }
+  expect fitted(low) == WindowPlan { height: 6 * mm, across: 26 * mm, up: -1 * mm }
 }
 
 test "a window isn't lost to rounding, on a wall that only just has room" {
@@ -108,8 +109,9 @@ test "a window isn't lost to rounding, on a wall that only just has room" {
 
 test "a window that only has to move keeps its size" {
   tall = WindowPlan { width: 30 * mm, height: 40 * mm, across: 60 * mm, up: 10 * mm }
-  expect fitted(Design { width: 200 * mm, height: 50 * mm, window: tall })
-    == WindowPlan { ..tall, up: 3 * mm }
+  long = Design { width: 200 * mm, height: 50 * mm, window: tall }
+  expect nearest(long, :ignored) == WindowPlan { ..tall, up: 3 * mm }
+  expect fitted(Design { ..long, height: 56 * mm }) == WindowPlan { ..tall, up: -5500 }
 
   wide = WindowPlan { width: 57_150, across: 3 * mm }
   expect fitted(Design { width: 62_500, window: wide }) == WindowPlan { ..wide, across: 175 }
@@ -117,8 +119,9 @@ test "a window that only has to move keeps its size" {
 
 test "a window stays on its own side of the thumb notch" {
   high = WindowPlan { ..least, across: each(-30, 30) * mm, up: 10 * mm }
-  expect fitted(Design { width: 100 * mm, height: 13 * mm, window: high })
-    == WindowPlan { ..high, up: 2 * mm }
+  low = Design { width: 100 * mm, height: 13 * mm, window: high }
+  expect nearest(low, :ignored) == WindowPlan { ..high, up: 2 * mm }
+  expect fitted(low) == WindowPlan { ..high, up: -500 }
 }
 
 test "a window isn't fitted in front of a tuck" {

@@ -94,3 +94,18 @@ test "a window that a tuck hides is in all three files, with a warning on the pa
   expect tab.downloads().map(it => it.text())
     == [pdf_file.write(lines, :a4, :inches), svg_file.write(lines), dxf_file.write(lines)]
 }
+
+test "the dialog moves a hidden window clear of its tuck, which is one step to undo" {
+  tab = open_page()
+  tab.click("Thumb notch")
+  enter(tab, "Shift up", "22")
+  tab.click("Get the pattern")
+  tab.click(css("dialog button", text: "Make it fit"))
+  expect tab.count(css("dialog [role=alert]")) == 0
+  tab.click("Close")
+  expect ["Window width", "Window height", "Shift up"].map(it => tab.value(it))
+    == ["36", "40", "10.5"]
+  expect alerts(tab).is_empty()
+  tab.click("Undo")
+  expect tab.value("Shift up") == "22"
+}

@@ -87,26 +87,23 @@ view Measurements() {
 
 pub view WindowNotice() {
   if editor.carton.window is :refused(why) {
-    <RefusalNotice why={why}/>
+    <Notice is_refused>
+      <b>"The window won’t be cut. "</b>{reasons.explain(why, editor.design, editor.unit)}
+    </Notice>
   } else if reasons.warning(editor.carton, editor.unit) is some(warning) {
-    <div class="trouble warning">
-      <Icon name={icons.triangle_alert}/>
-      <p role="alert">{warning}</p>
-    </div>
+    <Notice>{warning}</Notice>
   }
 }
 
-view RefusalNotice(why: windows.Refusal) {
-  <div class="trouble">
+view Notice(is_refused: Bool = false, children: view()) {
+  <div class="trouble" class.warning={not is_refused}>
     <Icon name={icons.triangle_alert}/>
-    <p role="alert">
-      <b>"The window won’t be cut. "</b>{reasons.explain(why, editor.design, editor.unit)}
-    </p>
-    if windows.fitted(editor.design) is some(fitted) {
+    <p role="alert">children()</p>
+    if editor.carton.fitted_window() is some(fitted) {
       <button class="small" on.click={editor.change(it => it.window = fitted)}>
         "Make it fit"
       </button>
-    } else {
+    } else if is_refused {
       <small>"This wall is too small for any window."</small>
     }
   </div>

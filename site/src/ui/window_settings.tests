@@ -1,5 +1,7 @@
 import test_tabs { BrowserTab, css }
-import ./steps { alerts, enter, open_page }
+import ../carton/design { Design, WindowPlan }
+import ../examples { soap }
+import ./steps { alerts, enter, open_design, open_page }
 
 with test_tabs
 
@@ -100,4 +102,49 @@ test "the soap's window is hidden a little whenever the bottom tuck goes behind 
   expect alerts(tab) == ["The bottom tuck will hide 1.25 mm of the window."]
   enter(tab, "Shift up", "-10.75")
   expect alerts(tab).is_empty()
+}
+
+fn window_size(tab: BrowserTab) -> (Text, Text) {
+  (tab.value("Window width"), tab.value("Window height"))
+}
+
+fn each_tuck_hides(tab: BrowserTab, figure: Str) -> Bool {
+  hides = "tuck will hide {figure} of the window."
+  alerts(tab) == ["The top {hides} The bottom {hides}"] and is_cut(tab)
+}
+
+test "a refused window has no warning, and is shrunk to fit between two tucks" {
+  tab = open_design(Design {
+    ..soap,
+    width: 85_000,
+    depth: 25_000,
+    height: 55_000,
+    bottom: :straight_tuck,
+  })
+
+  expect is_refused(tab, "cross the edge of the front, so its frame would be broken")
+  tab.click("Make it fit")
+  expect window_size(tab) == ("36", "33") and is_cut(tab) and alerts(tab).is_empty()
+  tab.click("Thumb notch")
+  enter(tab, "Window height", "40")
+  enter(tab, "Shift up", "0")
+  expect each_tuck_hides(tab, "3.25 mm") and tab.is_visible("Make it fit")
+}
+
+test "with no room between the tucks, only a refused window can be made to fit" {
+  tab = open_design(Design {
+    ..soap,
+    height: 20_000,
+    clearance: 0,
+    bottom: :straight_tuck,
+    wants_thumb_notch: false,
+    window: WindowPlan { height: 6000, up: 0 },
+  })
+
+  expect each_tuck_hides(tab, "1.25 mm") and not tab.is_visible("Make it fit")
+  expect not tab.is_visible("This wall is too small for any window.")
+  enter(tab, "Window height", "40")
+  expect not is_cut(tab)
+  tab.click("Make it fit")
+  expect window_size(tab) == ("36", "14") and each_tuck_hides(tab, "5.25 mm")
 }
