@@ -64,7 +64,7 @@ test "the page goes on working when nothing can be saved" {
   expect figures(tab)[0] == "72 × 42 × 90 mm"
 }
 
-type Deed = widen | deepen | reload | reopen | follow_link | follow_damaged_link
+type Deed = widen | deepen | reload | reopen | follow_link | follow_damaged_link | try_example
 
 // This draws one long walk, since each run of a page test has to start a browser.
 test "whatever is opened or closed in two tabs, only an edit changes the design" {
@@ -91,6 +91,10 @@ test "whatever is opened or closed in two tabs, only an edit changes the design"
       }
       :follow_link | :follow_damaged_link => {
         tab.visit(if deed == :follow_link { link_to(unusual) } else { "/?design=%7B" })
+        tab.press("escape")
+      }
+      :try_example => {
+        tab.click(examples.all[rng.below(examples.all.size)].0)
         tab.press("escape")
       }
     }

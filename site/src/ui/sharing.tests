@@ -83,3 +83,20 @@ test "each control sets its own part of the design, and a link holds all of them
   query = url.build_query([url.Param { name: "design", value: json.encode(unusual) }])
   expect (tab.copied() else "").cut('?').1 == query
 }
+
+test "each example asks just when a link to it does, even if another tab has only just saved" {
+  set_time_limit(120s)
+  tab = open_page()
+  for i, (title, example) in examples.all {
+    other = examples.all[(i + 1) % examples.all.size].1
+    for (kept, is_own) in [(Design { ..example, name: "Mine" }, true), (other, false)] {
+      for is_link in [false, true] {
+        tab.store(:local, "design", json.encode(kept), is_heard: false)
+        if is_link { tab.visit(link_to(example)) } else { tab.click(title) }
+        expect tab.is_visible("Replace your carton?") == is_own
+        tab.press("escape")
+        expect tab.stored(:local, "design") == json.encode(if is_own { kept } else { example })
+      }
+    }
+  }
+}
