@@ -6,7 +6,7 @@ import ./ui/flat_pattern { FlatPattern }
 import ./ui/masthead { Masthead }
 import ./ui/preview { Preview }
 import ./ui/settings { Settings }
-import ./ui/sharing { LinkQuestion }
+import ./ui/sharing { ReplaceQuestion }
 
 type Action = undo | redo | cancel_drag
 
@@ -34,7 +34,7 @@ view Page() {
       <FlatPattern/>
       <Preview/>
     </main>
-    <LinkQuestion/>
+    <ReplaceQuestion/>
     <Tooltips/>
     <ToastList/>
   </div>

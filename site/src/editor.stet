@@ -32,7 +32,7 @@ fn with_drag(start: Design, drag: Drag?) -> Design {
 }
 
 // Another tab may have saved a change that this one hasn't heard of yet.
-fn newest() -> Design {
+pub fn newest() -> Design {
   @saved.read_again()
   @saved.value
 }

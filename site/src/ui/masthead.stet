@@ -11,15 +11,7 @@ pub view Masthead() {
     <div class="examples" role="group" aria-label="Examples">
       <span>"Start from"</span>
       for (title, example) in examples.all key title {
-        <button
-          class="small"
-          on.click={
-            editor.change(it => it = copy example)
-            player.replay()
-          }
-        >
-          {title}
-        </button>
+        <button class="small" on.click={sharing.open(example, :example)}>{title}</button>
       }
     </div>
     <div class="tools">

@@ -18,6 +18,7 @@ test "an example clears an old mistake, and Undo brings back the work that it re
   enter(tab, "Width", "70")
   enter(tab, "Width", "wide")
   tab.click("Candle")
+  tab.click("Replace it")
   expect alerts(tab).is_empty() and tab.is_checked("Snap lock")
   tab.click("Undo")
   expect tab.value("Width") == "70"

@@ -1,4 +1,4 @@
-// A link that holds a whole design, to keep or to send to someone.
+// Links, which hold a whole design to keep or to send, and opening a link or an example.
 import browser
 import icons { Icon }
 import json
@@ -9,9 +9,13 @@ import widgets/toasts
 import ../carton/design { Design }
 import ../editor
 import ../examples
+import ../player
 
-// A link's design, while the person is asked whether it may take the place of their own.
-var offered: Design? = none
+pub type Source = link | example
+data Offer { design: Design, source: Source }
+
+// This is set while the person is asked whether a design may take the place of their own.
+var offered: Offer? = none
 
 fn path() -> Text { router.url.cut('?').0.cut('#').0 }
 
@@ -22,20 +26,28 @@ task open_link {
     return drop_link()
   }
 
-  is_example = examples.all.any(((_, example)) => example == editor.design)
-  if is_example or linked == editor.design { accept(linked) } else { @offered = linked }
+  open(linked, :link)
 }
 
-fn accept(linked: Design) {
-  editor.change(it => it = copy linked)
-  drop_link()
+pub fn open(design: Design, source: Source) {
+  (offer, kept) = (Offer { design, source }, editor.newest())
+  is_example = examples.all.any(((_, example)) => example == kept)
+  if is_example or design == kept { accept(offer) } else { @offered = offer }
+}
+
+fn accept(offer: Offer) {
+  editor.change(it => it = copy offer.design)
+  if offer.source == :example { player.replay() }
+  dismiss(offer)
+}
+
+fn dismiss(offer: Offer) {
+  @offered = none
+  if offer.source == :link { drop_link() }
 }
 
 // The design leaves the address once it's dealt with, or a reload would open it again.
-fn drop_link() {
-  @offered = none
-  router.replace("?")
-}
+fn drop_link() { router.replace("?") }
 
 action copy_link() {
   skip if running
@@ -54,21 +66,21 @@ pub view CopyLink() {
   </button>
 }
 
-pub view LinkQuestion() {
-  linked = @offered else return
-  size = editor.unit.show_size([linked.width, linked.depth, linked.height])
+pub view ReplaceQuestion() {
+  offer = @offered else return
+  size = editor.unit.show_size([offer.design.width, offer.design.depth, offer.design.height])
 
-  <dialog.AlertDialog aria-labelledby="link-title" on.close={drop_link()}>
+  <dialog.AlertDialog aria-labelledby="replace-title" on.close={dismiss(offer)}>
     <div class="flow">
-      <h2 id="link-title">"Replace your carton?"</h2>
+      <h2 id="replace-title">"Replace your carton?"</h2>
       <p>
-        "This link has a carton for a product of {size}. The browser only keeps one, "
-        "so copy a link to yours first if you’ll want it again."
+        "This {offer.source.name} has a carton for a product of {size}. "
+        "The browser only keeps one, so copy a link to yours first if you’ll want it again."
       </p>
       <div class="answers">
-        <button autofocus on.click={drop_link()}>"Keep mine"</button>
+        <button autofocus on.click={dismiss(offer)}>"Keep mine"</button>
         <button on.click={copy_link()}>"Copy a link to mine"</button>
-        <button class="primary" on.click={accept(linked)}>"Replace it"</button>
+        <button class="primary" on.click={accept(offer)}>"Replace it"</button>
       </div>
     </div>
   </dialog.AlertDialog>
