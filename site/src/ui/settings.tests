@@ -1,4 +1,4 @@
-import test_tabs { css }
+import test_tabs { css, role }
 import ./steps { alerts, enter, figures, open_page }
 
 with test_tabs
@@ -96,4 +96,37 @@ test "a hanging tab sets the thumb notch aside, and gives it back" {
   expect tab.count(css("#pattern .cut")) == 4
   tab.click("Hanging tab")
   expect tab.is_checked("Thumb notch") and tab.count(css("#pattern .cut")) == 2
+}
+
+test "inches may be written with a hyphen or a fraction's sign" {
+  tab = open_page()
+  for (field, typed, in_mm) in [
+    ("Width", "2-1/2", "63.5"), ("Depth", "2½", "63.5"), ("Height", "2 ½", "63.5"),
+    ("Gap on each side", "⅛", "3.18"), ("Shift up", "-1-1/4", "-31.75"),
+  ] {
+    tab.click("in")
+    enter(tab, field, typed)
+    tab.click("mm")
+    expect tab.value(field) == in_mm
+  }
+}
+
+test "a thickness may be in points, in either unit" {
+  tab = open_page()
+  tab.click(each(role(:button, "mm"), role(:button, "in")))
+  enter(tab, "Thickness", "18pt")
+  expect tab.stored(:local, "design")?.contains(`"thickness":457,`) == true
+  enter(tab, "Thickness", "100pt")
+  expect alerts(tab) is [message] and message.contains("Thickness has to be from")
+}
+
+test "an entry that isn't a length is told so, with one that is, and changes nothing" {
+  tab = open_page()
+  enter(tab, "Thickness", "300gsm")
+  enter(tab, "Width", "900pt")
+  expect alerts(tab) == [
+    "“900pt” can’t be read as a length, so Width is still 62 mm. Try one like “62”.",
+    "“300gsm” can’t be read as a length, so Thickness is still 0.5 mm. Try one like “0.5” or “18pt”.",
+  ]
+  expect tab.is_disabled("Undo")
 }
