@@ -24,3 +24,24 @@ test "a limit is accepted as it's shown, but nothing beyond it" {
 test "what's shown reads back to within its rounding" (unit: Unit, length: i32) {
   expect unit.read(unit.show(length)) is some(back) and (back - length).abs() <= 13
 }
+
+type Eighths = Int where 1 <= it <= 7
+
+test "every way of writing a mixed number gives its length" (
+  whole: u8,
+  eighths: Eighths,
+  is_negative: Bool,
+) {
+  sign = ["⅛", "¼", "⅜", "½", "⅝", "¾", "⅞"][eighths - 1]
+  var ways: List<Text> = ["{whole}{sign}"]
+  for fraction in ["{sign}", "{eighths}/8"] {
+    ways += ["{whole} {fraction}", "{whole}-{fraction}"]
+    if whole == 0 { ways.push(fraction) }
+  }
+
+  (minus, eighth) = if is_negative { ("-", -3175) } else { ("", 3175) }
+  for way in ways {
+    expect Unit.inches.read("{minus}{way}") == (Int(whole) * 8 + eighths) * eighth
+    expect Unit.millimeters.read("{minus}{way} in") == Unit.inches.read("{minus}{way}")
+  }
+}

@@ -125,8 +125,27 @@ test "an entry that isn't a length is told so, with one that is, and changes not
   enter(tab, "Thickness", "300gsm")
   enter(tab, "Width", "900pt")
   expect alerts(tab) == [
-    "“900pt” can’t be read as a length, so Width is still 62 mm. Try one like “62”.",
-    "“300gsm” can’t be read as a length, so Thickness is still 0.5 mm. Try one like “0.5” or “18pt”.",
+    "“900pt” can’t be read as a length, so Width is still 62 mm. Try one like “62 mm”.",
+    "“300gsm” can’t be read as a length, so Thickness is still 0.5 mm. "
+      + "Try one like “0.5 mm” or “18pt”.",
   ]
   expect tab.is_disabled("Undo")
+}
+
+test "every field gives its limits just for a length or a blank, and takes its own example" {
+  set_time_limit(120s)
+  tab = open_page()
+  tab.click("in")
+  for field in ["Depth", "Thickness", "Gap on each side", "Window height", "Shift up"] {
+    for typed in [" ", "99½", "1e30", "1/0", "mm"] {
+      enter(tab, field, typed)
+      [message] = tab.texts(css(".mistake")) else panic("just one field has a mistake")
+      expect message.contains("has to be from") == (typed is " " | "99½" | "1e30")
+      expect message.contains("has to be from") != message.contains("can’t be read as a length")
+    }
+
+    advice = tab.texts(css(".mistake"))[0].cut_text("like “").1 else panic("there's no example")
+    enter(tab, field, advice.cut_text("”").0)
+    expect tab.count(css(".mistake")) == 0
+  }
 }
