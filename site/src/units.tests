@@ -15,6 +15,16 @@ test "nonsense isn't a length" {
     is none
 }
 
+test "a fraction's sign only stands alone or after a whole number" {
+  expect not Unit.inches.is_length(each("½5", "2.5½", "½½", "1/2½", "--½", "2--1/2", "2-3", "2-"))
+}
+
+test "points are only read where they're asked for" {
+  unit = each(Unit.millimeters, Unit.inches)
+  expect unit.read(each("18pt", "18 PT"), takes_points: true) == 457
+  expect not unit.is_length("18pt")
+}
+
 test "a limit is accepted as it's shown, but nothing beyond it" {
   expect Unit.inches.read_between("0.079", 200, 2000) == 2000
   expect Unit.inches.read_between("0.08", 200, 2000) is none

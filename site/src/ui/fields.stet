@@ -10,6 +10,7 @@ pub view LengthField(
   least: Microns,
   most: Microns,
   step: Microns = mm,
+  takes_points: Bool = false,
   on.set: Microns,
 ) {
   var mistake: Text? = none
@@ -22,15 +23,15 @@ pub view LengthField(
 
   fn enter(typed: Str) {
     @mistake = none
-    if editor.unit.read_between(typed, least, most) is some(entered) {
+    if editor.unit.read_between(typed, least, most, takes_points: takes_points) is some(entered) {
       on.set(entered)
     } else {
-      @mistake = typed.trim().first_bytes(20)
+      @mistake = typed.trim()
     }
   }
 
   fn nudge(typed: Str, by: Microns) {
-    start = editor.unit.read_between(typed, least, most) else length
+    start = editor.unit.read_between(typed, least, most, takes_points: takes_points) else length
     on.set((start + by).clamp(least, most))
   }
 
@@ -52,9 +53,16 @@ pub view LengthField(
   </label>
   if @mistake is some(mistake) {
     <p class="mistake" role="alert">
-      if not mistake.is_empty() { "“{mistake}” won’t do. " }
-      "{label} has to be from {editor.unit.number(least)} to {editor.unit.show(most)}, "
-      "so it’s still {editor.unit.show(length)}."
+      (unit, quoted) = (editor.unit, "“{mistake.first_bytes(20)}”")
+      if mistake.is_empty() or unit.is_length(mistake, takes_points: takes_points) {
+        if not mistake.is_empty() { "{quoted} won’t do. " }
+        "{label} has to be from {unit.number(least)} to {unit.show(most)}, "
+        "so it’s still {unit.show(length)}."
+      } else {
+        "{quoted} can’t be read as a length, so {label} is still {unit.show(length)}. "
+        "Try one like “{unit.show(length)}”"
+        if takes_points { " or “18pt”." } else { "." }
+      }
     </p>
   }
 }

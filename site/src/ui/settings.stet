@@ -97,6 +97,7 @@ view Boards() {
         least={thinnest_board}
         most={thickest_board}
         step={50}
+        takes_points
         on.set={editor.change(it => it.thickness = value)}
       />
       <LengthField
