@@ -44,3 +44,11 @@ test "a tuck that touches the window hides nothing, and one that hides a sliver 
   expect warning_at(-10_760, :inches)
     == "The bottom tuck will hide less than 0.001 in of the window."
 }
+
+test "an oval that's far from the thumb notch isn't said to cross it" {
+  window = WindowPlan { shape: :oval, width: 80_000, height: 80_000, across: 48_000, up: 15_000 }
+  design = Design { width: 200_000, height: 120_000, wants_window: true, window }
+  expect Carton(design).window is :refused(why)
+    and explain(why, design, :millimeters)
+      == "It’s too near the thumb notch. The rectangles round the two have to be 4 mm apart."
+}
