@@ -1,5 +1,5 @@
 import ./carton/carton { Carton }
-import ./carton/design { WindowPlan }
+import ./carton/design { Shape, WindowPlan }
 
 // Why a window of 10 mm is refused, this many millimeters above the middle of a 90 mm front.
 fn reason(up: i8, base: Design = Design {}, unit: Unit = :millimeters) -> Text? {
@@ -51,4 +51,21 @@ test "an oval that's far from the thumb notch isn't said to cross it" {
   expect Carton(design).window is :refused(why)
     and explain(why, design, :millimeters)
       == "It’s too near the thumb notch. The rectangles round the two have to be 4 mm apart."
+}
+
+type Inset = Int where -3999 <= it <= 9000
+
+test "however a window's corner nears the thumb notch, it's told the rule that refused it" (
+  shape: Shape,
+  across: Inset,
+  up: Inset,
+  unit: Unit,
+) {
+  // With no insets, its rectangle touches the bottom right corner of the notch's.
+  window = WindowPlan { shape, across: 27_000 - across, up: 17_000 + up }
+  design = Design { width: 200_000, wants_window: true, window }
+  gap = if unit == :inches { "0.157 in" } else { "4 mm" }
+  expect Carton(design).window is :refused(why)
+    and explain(why, design, unit)
+      == "It’s too near the thumb notch. The rectangles round the two have to be {gap} apart."
 }
