@@ -14,7 +14,9 @@ pub fn explain(refusal: Refusal, design: Design, unit: Unit) -> Text {
     :glue(part) => ("the glue area on {the(design, part)}", "the joint wouldn’t hold")
     :edge => ("the edge of {wall}", "its frame would be broken")
     :off_wall => return "It would lie outside {wall}, which is the wall that it’s for."
-    :thumb_notch => ("the thumb notch", "the board between them would tear")
+    // Both are curved, so they may be far apart even where their rectangles cross.
+    :thumb_notch => return "It’s too near the thumb notch. "
+      + "The rectangles round the two have to be {unit.show(margin)} apart."
   }
 
   trouble = if refusal.crosses { "cross" } else { "come within {unit.show(margin)} of" }

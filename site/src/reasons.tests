@@ -9,11 +9,10 @@ fn reason(up: i8, base: Design = Design {}, unit: Unit = :millimeters) -> Text? 
   explain(why, design, unit)
 }
 
-test "a window that's moved up to the thumb notch comes near it, and then crosses it" {
+test "a window that's moved up to the thumb notch is too near it, whether or not they meet" {
   expect reason(28) is none
-  expect reason(29)
-    == "It would come within 4 mm of the thumb notch, so the board between them would tear."
-  expect reason(33) == "It would cross the thumb notch, so the board between them would tear."
+  expect reason(each(29, 33))
+    == "It’s too near the thumb notch. The rectangles round the two have to be 4 mm apart."
 }
 
 test "an open end has an edge, where a closed one has a crease" {
@@ -28,7 +27,8 @@ test "a window that's wholly off its wall isn't said to cross its edge" {
 }
 
 test "the margin is given in the chosen unit" {
-  expect reason(29, unit: :inches)?.starts_with("It would come within 0.157 in of") == true
+  expect reason(29, unit: :inches)?.ends_with("have to be 0.157 in apart.") == true
+  expect reason(-38, unit: :inches)?.starts_with("It would come within 0.157 in of") == true
 }
 
 fn warning_at(up: i16, unit: Unit) -> Text? {
@@ -65,7 +65,13 @@ test "however a window's corner nears the thumb notch, it's told the rule that r
   window = WindowPlan { shape, across: 27_000 - across, up: 17_000 + up }
   design = Design { width: 200_000, wants_window: true, window }
   gap = if unit == :inches { "0.157 in" } else { "4 mm" }
-  expect Carton(design).window is :refused(why)
-    and explain(why, design, unit)
-      == "It’s too near the thumb notch. The rectangles round the two have to be {gap} apart."
+
+  // One that's beside the notch, and within 4 mm of the top, is refused for that edge first.
+  wanted = if across <= 0 and up > 5000 {
+    "It would come within {gap} of the edge of the front, so its frame would be broken."
+  } else {
+    "It’s too near the thumb notch. The rectangles round the two have to be {gap} apart."
+  }
+
+  expect Carton(design).window is :refused(why) and explain(why, design, unit) == wanted
 }
