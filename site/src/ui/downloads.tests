@@ -109,3 +109,12 @@ test "the dialog moves a hidden window clear of its tuck, which is one step to u
   tab.click("Undo")
   expect tab.value("Shift up") == "22"
 }
+
+test "the focus stays in the dialog after Make it fit" {
+  tab = open_page()
+  tab.click("Thumb notch")
+  enter(tab, "Shift up", "22")
+  tab.click("Get the pattern")
+  tab.click(css("dialog button", text: "Make it fit"))
+  expect tab.count(css("dialog :focus")) == 1
+}
