@@ -118,3 +118,26 @@ test "the focus stays in the dialog after Make it fit" {
   tab.click(css("dialog button", text: "Make it fit"))
   expect tab.count(css("dialog :focus")) == 1
 }
+
+test "whatever is pressed in the dialog keeps the focus there, until it's closed" {
+  set_time_limit(120s)
+
+  // Make it fit ends the first one's notice, and turns the second's into a warning with no button.
+  tab = open_design(Design {
+    height: each(60_000, 20_000),
+    bottom: :straight_tuck,
+    clearance: 0,
+    wants_window: true,
+  })
+
+  tab.press_in("Get the pattern", "enter")
+  buttons = ["Make it fit", "Download PDF", "Download SVG", "Download DXF"]
+  controls = buttons.map(text => css("dialog button", text: text)) + [css("dialog [role=switch]")]
+  for control in controls {
+    tab.press_in(control, "space")
+    expect tab.count(css("dialog :focus")) == 1 and not tab.is_visible("Make it fit")
+  }
+
+  tab.press("escape")
+  expect tab.is_focused("Get the pattern")
+}
