@@ -29,7 +29,8 @@ pub view Downloads() {
   </button>
   if @is_open {
     <dialog.Dialog aria-labelledby="downloads-title" on.close={@is_open = false}>
-      <div class="downloads">
+      // This takes the focus from a button that goes away, as "Make it fit" does.
+      <div class="downloads" tabindex="-1">
         <header>
           <h2 id="downloads-title">"Your pattern, at full size"</h2>
           <button class="ghost icon" aria-label="Close" on.click={@is_open = false}>
