@@ -217,6 +217,13 @@ test "both dust flaps come up to a tuck at the back" {
   expect microns(flap.solid.low.z - slab(design, :tuck(:bottom)).solid.high.z) == 200
 }
 
+test "a glued top stops closer to a tab's liner on thin board" {
+  (thickness, gap) = each((500, 200), (300, 150), (200, 100))
+  design = Design { thickness, top: :sealed, has_hang_tab: true }
+  top = slab(design, :flap(:top, :front))
+  expect microns(top.solid.low.z - slab(design, :tab_liner).solid.high.z) == gap
+}
+
 // Each flap's glue has another flap lying directly on all of it, on its printed side.
 fn check_seals(design: Design) {
   slabs = closed(design)
