@@ -282,6 +282,11 @@ pub proof fn a_glued_end_is_covered(design: Design, end: End) {
   claim has_part(design, :flap(end, :front))
   claim cover.left <= solid(design, :wall(:left)).right
   claim cover.right >= solid(design, :wall(:right)).left
-  claim if is_at_tab { is_play(gap) } else { gap <= 0 }
+  claim if is_at_tab { is_play_at_liner(design, gap) } else { gap <= 0 }
   claim if end == :top { cover.bottom == glued.top } else { cover.top == glued.bottom }
+}
+
+// That's half a thickness, doubled, or the usual play if that's less.
+spec fn is_play_at_liner(design: Design, gap: Int) -> Bool {
+  if design.thickness <= 400 { gap == design.thickness } else { is_play(gap) }
 }
