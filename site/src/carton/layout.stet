@@ -126,8 +126,8 @@ fn between_seam_and_left(design: Design, rect: Rect) -> Rect {
 }
 
 // How far a panel keeps from a corner, to slide past that wall and the board that lines it.
-fn setback(design: Design, lined_by: Microns) -> Microns {
-  half_thickness(design) + lined_by + slack
+fn setback(design: Design, lined_by: Microns, play: Microns = slack) -> Microns {
+  half_thickness(design) + lined_by + play
 }
 
 fn flap_reach(design: Design, end: End, wall: Wall, flap: Flap) -> Microns {
@@ -138,7 +138,10 @@ fn flap_reach(design: Design, end: End, wall: Wall, flap: Flap) -> Microns {
     :lid => across - lining_at(design, end, wall.opposite())
     :inner_seal => across - design.thickness
     :outer_seal => across
-    :single_seal => across - setback(design, lining_at(design, end, :back))
+    :single_seal => {
+      play = min(design.thickness / 2, slack)
+      across - setback(design, lining_at(design, end, :back), play: play)
+    }
     :lock_slot | :lock_tongue => across / 2 + lock_tip(design)
     :lock_side => lock_shoulder(design) + lock_tip(design)
   }
