@@ -33,7 +33,7 @@ pub view Downloads() {
       <div class="downloads" tabindex="-1">
         <header>
           <h2 id="downloads-title">"Your pattern, at full size"</h2>
-          <button class="ghost icon" aria-label="Close" on.click={@is_open = false}>
+          <button class="ghost icon" aria-label="Close" autofocus on.click={@is_open = false}>
             <Icon name={icons.x}/>
           </button>
         </header>

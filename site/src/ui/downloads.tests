@@ -131,6 +131,7 @@ test "whatever is pressed in the dialog keeps the focus there, until it's closed
   })
 
   tab.press_in("Get the pattern", "enter")
+  expect tab.is_focused("Close")
   buttons = ["Make it fit", "Download PDF", "Download SVG", "Download DXF"]
   controls = buttons.map(text => css("dialog button", text: text)) + [css("dialog [role=switch]")]
   for control in controls {
