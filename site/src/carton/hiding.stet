@@ -68,7 +68,7 @@ proof fn clear_places_have_clear_views(plan: WindowPlan, design: Design) {
 
   if is_allowed(plan, design) {
     a_tuck_hides_what_is_over_it(Design { ..design, window: plan }, :top)
-    a_tuck_hides_what_is_over_it(Design { ..design, window: plan }, :bottom)
+    a_tuck_hides_what_is_over_it(Design { ..design, window: plan }, :bottom)  // Both ends count.
   }
 }
 
