@@ -2,7 +2,15 @@
 import json { Json }
 import ./geometry { mm }
 
+// A name's limit is in bytes, which leaves room for a heading of any characters.
 pub const longest_name = 120
+pub const longest_heading = 30
+pub const longest_small_print = 600
+
+// These two are in half points.
+pub const smallest_type = 12
+pub const largest_type = 48
+
 pub const shortest_side = 10 * mm
 pub const longest_side = 400 * mm
 pub const thinnest_board = 200
@@ -12,6 +20,8 @@ pub const smallest_window = 5 * mm
 pub const farthest_offset = 400 * mm
 
 pub type Name = Text where it.size <= longest_name
+pub type SmallPrint = Text where it.char_count() <= longest_small_print
+pub type TypeSize = Int where smallest_type <= it <= largest_type
 pub type Side = Int where shortest_side <= it <= longest_side
 pub type Thickness = Int where thinnest_board <= it <= thickest_board
 pub type Clearance = Int where 0 <= it <= most_clearance
@@ -65,8 +75,30 @@ pub data WindowPlan {
   up: Offset = -12 * mm,
 }
 
+pub table Face | title: Str {
+  front        | "Front"
+  back         | "Back"
+  left         | "Left side"
+  right        | "Right side"
+  top          | "Top"
+  bottom       | "Bottom"
+}
+
+// What was asked for on one face, which may be printed smaller, or not at all.
+pub data Wording { heading: Name = "", small_print: SmallPrint = "", size: TypeSize = 16 }
+
+// The front has no heading here, since that's the design's name.
+pub data Wordings {
+  front_small_print: SmallPrint = "",
+  front_size: TypeSize = 16,
+  back: Wording = Wording {},
+  left: Wording = Wording {},
+  right: Wording = Wording {},
+  top: Wording = Wording {},
+  bottom: Wording = Wording {},
+}
+
 pub data Design {
-  // This is lettered on the preview, and isn't part of the pattern.
   name: Name = "Lavender Soap",
   // These three measure the product, and not the carton.
   width: Side = 62 * mm,
@@ -82,9 +114,46 @@ pub data Design {
   wants_thumb_notch: Bool = true,
   wants_window: Bool = false,
   window: WindowPlan = WindowPlan {},
+  wordings: Wordings = Wordings {},
 }
 
 pub Design is Json
+
+pub fn Design.wording(self, face: Face) -> Wording {
+  match face {
+    :front => Wording {
+      heading: @name,
+      small_print: @wordings.front_small_print,
+      size: @wordings.front_size,
+    }
+    :back => @wordings.back
+    :left => @wordings.left
+    :right => @wordings.right
+    :top => @wordings.top
+    :bottom => @wordings.bottom
+  }
+}
+
+pub fn Design.set_wording(edit self, face: Face, wording: Wording) {
+  claim every other: Face {
+    @wording(other) == if other == face { wording } else { (old self).wording(other) }
+  }
+
+  claim identical(self, Design { ..old self, name: @name, wordings: @wordings })
+
+  match face {
+    :front => {
+      @name = wording.heading
+      @wordings.front_small_print = wording.small_print
+      @wordings.front_size = wording.size
+    }
+    :back => @wordings.back = wording
+    :left => @wordings.left = wording
+    :right => @wordings.right = wording
+    :top => @wordings.top = wording
+    :bottom => @wordings.bottom = wording
+  }
+}
 
 pub fn Wall.is_side(self) -> Bool { self is :left | :right }
 
