@@ -1,0 +1,80 @@
+// Sets a face's wording as lines of type, at the largest size that one of its rooms allows.
+import ../carton/design { Wording, smallest_type }
+import ../carton/geometry { Direction, Microns, Point, Rect }
+import ./breaking
+import ./helvetica { Font, HalfPoints }
+
+// `area` is as wide as the text, and 1.2 times its size high. A face is never on its side on the
+// sheet, so `upright` is up or down.
+pub data Line { text: Text, font: Font, area: Rect, upright: Direction }
+
+pub data Block { room: Rect, size: HalfPoints, lines: List<Line> }
+
+// A line that has no place yet.
+data Row { text: Text, font: Font, width: Microns }
+
+// Of two rooms that allow the same size, this takes the first.
+pub fn largest(wording: Wording, rooms: [Rect], upright: Direction) -> Block? {
+  for size in reverse smallest_type..=wording.size {
+    for room in rooms {
+      rows = rows_of(wording, size, room.width())
+      if fit(rows, room) {
+        return Block { room, size, lines: centered(rows, room, upright) }
+      }
+    }
+  }
+
+  none
+}
+
+fn rows_of(wording: Wording, size: HalfPoints, width: Microns) -> List<Row> {
+  broken(wording.heading, Font { weight: :bold, size: 2 * size }, width)
+    + broken(wording.small_print, Font { weight: :regular, size }, width)
+}
+
+fn broken(text: Str, font: Font, width: Microns) -> List<Row> {
+  breaking.lines(text, font, width).map(line => Row { text: line, font, width: font.width(line) })
+}
+
+fn fit(rows: [Row], room: Rect) -> Bool {
+  height(rows.sum(row => row.font.size)) <= room.height()
+    and rows.all(row => row.width <= room.width())
+}
+
+// The height of lines whose sizes add up to this, rounded up.
+fn height(sizes: HalfPoints) -> Microns { (sizes * 635).ceil_div(3) }
+
+fn centered(rows: [Row], room: Rect, upright: Direction) -> List<Line> {
+  top = room.top - (room.height() - height(rows.sum(row => row.font.size))) / 2
+  var lines = List<Line>(), above: HalfPoints = 0
+  for row in rows {
+    left = room.left + (room.width() - row.width) / 2
+    area = Rect {
+      left,
+      bottom: top - height(above + row.font.size),
+      right: left + row.width,
+      top: top - height(above),
+    }
+
+    placed = if upright == :down { upside_down(area, room) } else { area }
+    lines.push(Line { text: row.text, font: row.font, area: placed, upright })
+    above += row.font.size
+  }
+
+  lines
+}
+
+fn upside_down(area: Rect, room: Rect) -> Rect {
+  (x, y) = (room.left + room.right, room.bottom + room.top)
+  Rect { left: x - area.right, bottom: y - area.top, right: x - area.left, top: y - area.bottom }
+}
+
+// Where the text starts, on its baseline. At this height, every accent and tail is inside the area.
+pub fn Line.start(self) -> Point {
+  descent = @font.scaled(235)
+  if @upright == :down {
+    Point { x: @area.right, y: @area.top - descent }
+  } else {
+    Point { x: @area.left, y: @area.bottom + descent }
+  }
+}
