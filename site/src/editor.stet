@@ -7,6 +7,7 @@ import ./carton/dragging { Grip }
 import ./carton/geometry { Microns }
 import ./examples
 import ./units { Unit }
+import ./wording/lettering { Lettering }
 
 // How far the window has been dragged. That only counts once it's let go.
 data Drag { grip: Grip, right: Microns, up: Microns }
@@ -22,6 +23,7 @@ live saved_unit = storage.slot("unit", Unit.millimeters)
 pub live unit = @saved_unit.value
 pub live design = with_drag(@saved.value, @drag)
 pub live carton = Carton(@design)
+pub live lettering = Lettering(@carton)
 pub live can_undo = @history.can_undo()
 pub live can_redo = @history.can_redo()
 

@@ -1,10 +1,11 @@
-// Why a window was refused, or what hides it, in words.
+// Why a window was refused, what hides it, and why wording isn't as it was asked for, in words.
 import ./carton/carton { Carton }
-import ./carton/design { Design }
+import ./carton/design { Design, Face, smallest_type }
 import ./carton/names
 import ./carton/parts { End, Part }
 import ./carton/windows { Refusal, margin }
 import ./units { Unit }
+import ./wording/lettering { Outcome, Reason }
 
 pub fn explain(refusal: Refusal, design: Design, unit: Unit) -> Text {
   wall = the(design, :wall(design.window.wall))
@@ -29,6 +30,27 @@ pub fn warning(carton: Carton, unit: Unit) -> Text? {
   })
 
   if sentences.is_empty() { none } else { sentences.join(" ") }
+}
+
+// This is none if a face is empty, or is printed as it was asked for.
+pub fn about_wording(face: Face, outcome: Outcome, design: Design) -> Text? {
+  (name, asked) = (face.title.lower_ascii(), design.wording(face).size)
+  match outcome {
+    :blank(reason) => "The {name} is left blank. {why_blank(reason)}"
+    :printed(_, block) if block.size < asked => "The {name} is printed at {units.points(block.size)} points, since {units.points(asked)} won’t fit."
+    :printed(_, _) | :empty => none
+  }
+}
+
+fn why_blank(reason: Reason) -> Text {
+  match reason {
+    :open_end => "That end is open, so it can’t carry wording."
+    :snap_lock => "A snap lock can’t carry wording."
+    // Its number tells apart one that's invisible, or looks like another.
+    :character(character) => "“{character}” (U+{Int(u32(character)).hex(4).upper_ascii()}) "
+      + "is outside the Western European characters that can be printed."
+    :too_tight => "Its wording doesn’t fit, even at {units.points(smallest_type)} points."
+  }
 }
 
 fn the(design: Design, part: Part) -> Text {

@@ -104,3 +104,15 @@ pub fn Unit.read_between(
   if least <= length <= most { return length }
   [least, most].first_where(limit => @read(@number(limit)) == length)
 }
+
+// A size of type, as a number of points.
+pub fn points(half_points: Int) -> Text {
+  "{half_points / 2}{if half_points % 2 == 1 { ".5" } else { "" }}"
+}
+
+// Reads a size of type such as "8", "8,5" or "8½ pt". It's none unless it's in whole half points.
+pub fn read_half_points(typed: Str) -> Int? {
+  halves =
+    2.0 * (try read_number(typed.trim().lower_ascii().replace(",", ".").trim_suffix("pt").trim()))
+  if halves == halves.round() { halves.to_int() } else { none }
+}

@@ -55,3 +55,9 @@ test "every way of writing a mixed number gives its length" (
     expect Unit.millimeters.read("{minus}{way} in") == Unit.inches.read("{minus}{way}")
   }
 }
+
+test "a size of type is read in half points, and isn't rounded to one" {
+  expect read_half_points(each("8.5", " 8,50 ", "8½", "8 1/2 pt", "8.5PT")) == 17
+  expect read_half_points(each("8.2", "8.4999", "", "pt", "8 mm", "1e99")) is none
+  for size in 12..=48 { expect read_half_points(points(size)) == size }
+}

@@ -1,6 +1,8 @@
 // The controls that the settings are made of.
+import ../carton/design { TypeSize, largest_type, smallest_type }
 import ../carton/geometry { Microns, mm }
 import ../editor
+import ../units { points }
 
 // A length in the chosen unit. `on.set` only ever gets one that's from `least` to `most`. An entry
 // counts once it's finished, since "500" would otherwise pass through 50, and stay there.
@@ -66,6 +68,46 @@ pub view LengthField(
     </p>
   }
 }
+
+// A size of type, which is in points whatever the unit.
+pub view SizeField(size: TypeSize, on.set: TypeSize) {
+  var mistake: Text? = none
+
+  task forget_mistake {
+    restart on size
+
+    @mistake = none
+  }
+
+  fn enter(typed: Str) {
+    @mistake = none
+    if read_size(typed) is some(entered) { on.set(entered) } else { @mistake = typed.trim() }
+  }
+
+  <label class="length">
+    "Size"
+    <span class="input">
+      <input
+        aria-label="Size"
+        aria-invalid={@mistake is not none}
+        inputmode="decimal"
+        autocomplete="off"
+        value={points(size)}
+        on.change={enter(value)}
+      />
+      <span class="unit">"pt"</span>
+    </span>
+  </label>
+  if @mistake is some(mistake) {
+    <p class="mistake" role="alert">
+      if not mistake.is_empty() { "“{mistake.first_bytes(20)}” won’t do. " }
+      "Size has to be from {points(smallest_type)} to {points(largest_type)} points, in halves, "
+      "so it’s still {points(size)}."
+    </p>
+  }
+}
+
+fn read_size(typed: Str) -> TypeSize? { TypeSize.of(try units.read_half_points(typed)) }
 
 // Radio buttons that are drawn as tiles.
 pub view Tiles<T: Equal + Owned + Copy>(

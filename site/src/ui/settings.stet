@@ -1,5 +1,5 @@
 import ../carton/design {
-  Board, longest_name, longest_side, most_clearance, shortest_side, thickest_board, thinnest_board,
+  Board, longest_side, most_clearance, shortest_side, thickest_board, thinnest_board,
 }
 import ../editor
 import ../units { Unit }
@@ -7,10 +7,12 @@ import ./closures { Closures }
 import ./extras { Extras }
 import ./fields { LengthField, Tiles }
 import ./window_settings { WindowSettings }
+import ./wording_settings { HeadingField, WordingSettings }
 
 pub view Settings() {
   <aside class="settings" aria-label="Settings">
     <Product/>
+    <WordingSettings/>
     <Boards/>
     <Closures/>
     <Extras/>
@@ -30,13 +32,7 @@ view Product() {
         }
       </div>
     </header>
-    <input
-      aria-label="Product name"
-      placeholder="A name for the preview"
-      maxlength="30"
-      value={editor.design.name}
-      on.change={editor.change(it => it.name = value.trim().first_bytes(longest_name))}
-    />
+    <HeadingField face={:front} aria-label="Product name" placeholder="A name for the front"/>
     <div class="fields three">
       <SideField
         label="Width"

@@ -1,6 +1,6 @@
 // Steps that the page's tests share.
 import json
-import test_tabs { BrowserTab, css, open_blank_tab }
+import test_tabs { BrowserTab, css, open_blank_tab, role }
 import url
 import ../carton/design { Design, WindowPlan }
 
@@ -45,6 +45,14 @@ pub fn open_design(design: Design) -> BrowserTab { open_page(link_to(design)) }
 pub fn enter(tab: BrowserTab, field: Str, text: Str) {
   tab.type(css("input[aria-label='{field}']"), text)
   tab.press("enter")
+}
+
+pub fn pick_face(tab: BrowserTab, face: Str) { tab.click(role(:tab, face)) }
+
+// Enter starts a new line here, so the entry counts once its field is left.
+pub fn enter_small_print(tab: BrowserTab, text: Str) {
+  tab.type("Small print", text)
+  tab.press("tab")
 }
 
 // The room inside, the closed carton and the board that's needed.

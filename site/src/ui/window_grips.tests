@@ -1,4 +1,4 @@
-import test_tabs { BrowserTab, css, open_blank_tab }
+import test_tabs { BrowserTab, css, open_blank_tab, role }
 import ./steps { alerts, enter, open_page }
 
 with test_tabs
@@ -39,7 +39,9 @@ test "a window is refused while it's dragged over a crease, and cut where it's d
   pull(tab, hold, -93.25, 20.0)
   tab.pointer_up()
   pull(tab, hold, -90.0, 15.0)
-  expect shift(tab) == ("5", "8") and tab.is_checked("Back") and alerts(tab).is_empty()
+  expect shift(tab) == ("5", "8")
+    and tab.is_checked(role(:radio, "Back"))
+    and alerts(tab).is_empty()
 }
 
 test "its corner resizes it" {

@@ -10,14 +10,17 @@ import ./setting { Block, Line }
 pub type Reason = open_end | snap_lock | character(Char) | too_tight
 pub type Outcome = empty | printed(Part, Block) | blank(Reason)
 
-pub data Lettering { outcomes: List<(Face, Outcome)> = [] }
+// The outcomes are in the order of `Face.all`.
+pub type Lettering { outcomes: List<Outcome> }
 
 pub fn Lettering.new(carton: Carton) -> Lettering {
-  Lettering { outcomes: Face.all.map(face => (face, outcome(carton, face))) }
+  Lettering { outcomes: Face.all.map(face => outcome(carton, face)) }
 }
 
+pub fn Lettering.of(self, face: Face) -> Outcome { @outcomes[Int(face)] }
+
 pub fn Lettering.lines_on(self, part: Part) -> List<Line> {
-  for (_, found) in @outcomes {
+  for found in @outcomes {
     if found is :printed(panel, block) and panel == part { return block.lines }
   }
 

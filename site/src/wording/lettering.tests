@@ -137,8 +137,9 @@ test "wording never changes the dieline, or what becomes of the window" (design:
 }
 
 test "any text at all is printed whole, or not at all" (design: Design) {
-  for (face, found) in Lettering(Carton(design)).outcomes {
-    :printed(_, block) = found else continue
+  lettering = Lettering(Carton(design))
+  for face in Face.all {
+    :printed(_, block) = lettering.of(face) else continue
     typed = "{design.wording(face).heading} {design.wording(face).small_print}"
     expect texts(block).join(" ").words().list() == typed.words().list()
   }

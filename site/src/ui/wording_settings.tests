@@ -1,0 +1,99 @@
+import test_tabs { BrowserTab, css, open_tab }
+import ../wording/samples { list, weight }
+import ./steps { alerts, enter, enter_small_print, open_page, pick_face }
+
+with test_tabs
+
+const faces = ["Front", "Back", "Left", "Right", "Top", "Bottom"]
+
+fn entries(tab: BrowserTab) -> List<Text> {
+  ["Heading", "Small print", "Size"].map(it => tab.value(it))
+}
+
+test "each face has its own wording, and the product's name is the front's heading" {
+  tab = open_page()
+  expect entries(tab) == ["Lavender Soap", "", "8"]
+  for i, face in faces {
+    pick_face(tab, face)
+    enter(tab, "Heading", "{face} heading")
+    enter(tab, "Size", "{6 + i}.5")
+
+    // Going on to the next face is enough to keep this.
+    tab.type("Small print", "{face}\tprint")
+  }
+
+  for i, face in faces {
+    pick_face(tab, face)
+    expect entries(tab) == ["{face} heading", "{face} print", "{6 + i}.5"]
+  }
+
+  expect tab.value("Product name") == "Front heading"
+}
+
+test "a size that's too large for its room is kept" {
+  tab = open_page()
+  enter_small_print(tab, weight)
+  enter(tab, "Size", "24")
+  expect tab.texts(css(".outcome")) == ["The front is printed at 11 points, since 24 won’t fit."]
+  expect tab.value("Size") == "24"
+}
+
+test "a size outside the rule is refused, and changes nothing" {
+  tab = open_page()
+  for typed in ["5", "25", "8.2", "big"] {
+    enter(tab, "Size", typed)
+    expect alerts(tab)
+      == ["“{typed}” won’t do. Size has to be from 6 to 24 points, in halves, so it’s still 8."]
+    expect tab.value("Size") == "8" and tab.is_disabled("Undo")
+  }
+
+  pick_face(tab, "Back")
+  expect alerts(tab).is_empty()
+}
+
+test "small print that's too long isn't cut short, and stays in its field" {
+  tab = open_page()
+  enter_small_print(tab, "é ".repeat(300) + "x")
+  expect tab.texts(css("#wording [role=alert]")) == [
+    "Small print can have up to 600 characters. This has 601, so it won’t be used until it’s shorter.",
+  ]
+  expect tab.value("Small print").ends_with("x") and tab.is_disabled("Undo")
+  enter_small_print(tab, "é ".repeat(300))
+  expect tab.count(css("#wording [role=alert]")) == 0 and tab.is_enabled("Undo")
+}
+
+test "wording is asked about, undone, saved and linked with the design" {
+  tab = open_page()
+  pick_face(tab, "Back")
+  tab.type("Small print", list)
+  tab.click("Candle")
+  tab.click("Keep mine")
+  tab.click("Undo")
+  expect tab.value("Small print") == "" and tab.is_disabled("Undo")
+  tab.click("Redo")
+  expect tab.value("Small print") == list
+  tab.reload()
+  tab.click("Copy a link")
+  friend = open_tab("/?{(tab.copied() else "").cut('?').1 else ""}", browser: "friend")
+  for page in [tab, friend] {
+    pick_face(page, "Back")
+    expect page.value("Small print") == list
+  }
+}
+
+test "an untouched soap that was saved before there was wording gives way with no question" {
+  tab = open_page()
+  tab.store(
+    :local,
+    "design",
+    `{"name":"Lavender Soap","width":62000,"depth":30000,"height":88000,"clearance":1000,`
+      + `"board":"kraft","thickness":500,"top":"tuck","bottom":"reverse_tuck",`
+      + `"has_hang_tab":false,"wants_thumb_notch":true,"wants_window":true,"window":`
+      + `{"wall":"front","shape":"arch","width":36000,"height":40000,"across":0,"up":-12000}}`,
+  )
+
+  tab.reload()
+  tab.click("Candle")
+  expect tab.count(css("dialog")) == 0 and tab.value("Heading") == "Fig Candle"
+  expect tab.stored(:local, "design.unread") is none
+}
