@@ -1,6 +1,8 @@
 // Pieces of SVG, for the screen and for the file. They're in millimeters, with y pointing down.
 import ./carton/dieline { Label }
 import ./carton/geometry { Direction, Microns, Point, Rect, Segment }
+import ./wording/helvetica { Font }
+import ./wording/setting { Line }
 
 pub fn number(length: Microns) -> F64 { F64(length) / 1000.0 }
 
@@ -17,7 +19,15 @@ pub fn view_box(rect: Rect) -> Text {
 }
 
 // Puts text that's centered on the origin where a label's words go.
-pub fn placing(label: Label) -> Text {
-  at = label.baseline()
-  "translate({number(at.x)} {number(-at.y)}) rotate({label.upright.degrees})"
+pub fn placing(label: Label) -> Text { moved(label.baseline(), label.upright) }
+
+// Puts text that starts at the origin where a line of wording goes.
+pub fn line_placing(of: Line) -> Text { moved(of.start(), of.upright) }
+
+fn moved(to: Point, upright: Direction) -> Text {
+  "translate({number(to.x)} {number(-to.y)}) rotate({upright.degrees})"
+}
+
+pub fn weight(font: Font) -> Int {
+  if font.weight == :bold { 700 } else { 400 }
 }

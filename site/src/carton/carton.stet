@@ -5,7 +5,7 @@ import ./design { Design, WindowPlan }
 import ./geometry { Microns, Point, Rect }
 import ./layout
 import ./outlines
-import ./parts { End }
+import ./parts { End, Part }
 import ./pattern { Panel, Pattern }
 import ./windows { Refusal, area, is_clear, is_in, margin, misses_joints }
 
@@ -59,6 +59,10 @@ fn window_for(design: Design, pattern: Pattern) -> WindowState {
   if not design.wants_window { return :unwanted }
   if windows.refusal(design, pattern) is some(why) { return :refused(why) }
   :cut(windows.outline(design.window.shape, area(design)))
+}
+
+pub fn Carton.has_window_in(self, part: Part) -> Bool {
+  @window is :cut(_) and part == :wall(@design.window.wall)
 }
 
 // How much of the window's height is hidden by the tuck at one end.

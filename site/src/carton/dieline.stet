@@ -62,11 +62,14 @@ spec fn is_crease_of(panel: Panel, line: Segment) -> Bool {
 }
 
 fn label_for(carton: Carton, panel: Panel) -> Label {
+  label_in(carton, panel, free_board(carton, panel))
+}
+
+pub fn label_in(carton: Carton, panel: Panel, room: Rect) -> Label {
   claim result.upright == markings.upright(panel.part)
 
   text = names.name(carton.design, panel.part)
   upright = markings.upright(panel.part)
-  room = free_board(carton, panel)
   (along, across) = if upright is :up | :down {
     (room.width(), room.height())
   } else {
@@ -82,11 +85,9 @@ fn label_for(carton: Carton, panel: Panel) -> Label {
 pub fn free_board(carton: Carton, panel: Panel) -> Rect {
   (design, rect) = (carton.design, panel.bounds)
   match panel.part {
-    :wall(wall) => {
-      var face = layout.face(design, wall)
-      if outlines.thumb_notch(design, wall) is some(notch) { face.top = notch.bottom }
-      has_window = carton.window is :cut(_) and design.window.wall == wall
-      if has_window { beside(windows.area(design), face) } else { face }
+    :wall(_) => {
+      face = outlines.plain_face(design, panel.part)
+      if carton.has_window_in(panel.part) { beside(windows.area(design), face) } else { face }
     }
     :flap(end, :left) if flap_at(design, end, :left) == :lock_side => Rect {
       ..rect,
@@ -107,13 +108,7 @@ pub fn free_board(carton: Carton, panel: Panel) -> Rect {
 
 // The roomiest of the four strips of a wall that a window leaves.
 fn beside(window: Rect, face: Rect) -> Rect {
-  strips = [
-    Rect { ..face, bottom: window.top },
-    Rect { ..face, top: window.bottom },
-    Rect { ..face, right: window.left },
-    Rect { ..face, left: window.right },
-  ]
-  strips.sorted_by(strip => -min(strip.width(), 2 * strip.height()))[0]
+  face.strips_round(window).sorted_by(strip => -min(strip.width(), 2 * strip.height()))[0]
 }
 
 // A point near the label, in tenths of its size, as someone who's reading it would measure.

@@ -89,6 +89,16 @@ pub fn Rect.union(self, other: Rect) -> Rect {
   }
 }
 
+// All of this that's above, below, left and right of another. A strip may have no area.
+pub fn Rect.strips_round(self, other: Rect) -> List<Rect> {
+  [
+    Rect { ..self, bottom: max(@bottom, other.top) },
+    Rect { ..self, top: min(@top, other.bottom) },
+    Rect { ..self, right: min(@right, other.left) },
+    Rect { ..self, left: max(@left, other.right) },
+  ]
+}
+
 // Whether this has a length but no thickness, as a crease does.
 pub fn Rect.is_line(self) -> Bool {
   (@left == @right and @bottom < @top) or (@bottom == @top and @left < @right)

@@ -46,6 +46,16 @@ pub fn thumb_notch(design: Design, wall: Wall) -> Rect? {
   Rect { left: middle - radius, bottom: face.top - radius, right: middle + radius, top: face.top }
 }
 
+// A part's rectangle, without a hang tab or the band that a thumb notch is in.
+pub fn plain_face(design: Design, part: Part) -> Rect {
+  require has_part(design, part)
+
+  :wall(wall) = part else return layout.bounds(design, part)
+  var face = layout.face(design, wall)
+  if thumb_notch(design, wall) is some(notch) { face.top = notch.bottom }
+  face
+}
+
 fn wall_outline(rect: Rect, notch: Rect?) -> List<Point> {
   rect.corners() + curves.fit(curves.scoop, notch else return rect.corners())
 }

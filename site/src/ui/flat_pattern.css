@@ -23,7 +23,7 @@
 
 svg { display: block; width: 100%; height: 100%; user-select: none }
 path { fill: none; vector-effect: non-scaling-stroke; stroke-linejoin: round }
-text { fill: #5d574c; text-anchor: middle }
+.name { fill: #5d574c; text-anchor: middle }
 
 .board { fill: #fffdf7; fill-rule: evenodd }
 .cut { stroke: var(--cut); stroke-width: 1.75 }

@@ -2,12 +2,14 @@ import extra/zoomable { Zoomable }
 import ../carton/dieline { Dieline }
 import ../editor
 import ../svg
+import ../wording/labels
 import ./figures { Figures }
+import ./printed_line { PrintedLine }
 import ./window_grips { WindowGrips }
 import ./window_settings { WindowNotice }
 
 pub view FlatPattern() {
-  live dieline = Dieline(editor.carton)
+  live dieline = labels.make_way(editor.carton, editor.lettering)
   live frame = @dieline.sheet.grown(@dieline.sheet.width() / 16)
 
   <section class="pane pattern" aria-labelledby="pattern-title">
@@ -20,6 +22,9 @@ pub view FlatPattern() {
         <svg id="pattern" viewBox={svg.view_box(@frame)} role="group" aria-label="Cutting pattern">
           <Hatching spacing={svg.number(@frame.width()) / 120.0}/>
           <Lines dieline={@dieline}/>
+          for i, line in editor.lettering.lines() key i {
+            <PrintedLine line={line} placing={svg.line_placing(line)}/>
+          }
           if editor.design.wants_window { <WindowGrips frame={@frame}/> }
         </svg>
       </Zoomable>

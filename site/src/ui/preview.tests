@@ -76,7 +76,7 @@ test "the product's name is on the front, and can't be seen from behind" {
   tab = open_page()
   tab.type(slider, "100")
   enter(tab, "Product name", " Oat & Honey ")
-  expect tab.texts(css(".lettering")) == ["Oat & Honey"]
+  expect tab.texts(css("#stage .lettering")) == ["Oat & Honey"]
   for _ in 0..8 { tab.press_in(css("#stage"), "left") }
-  expect tab.texts(css(".lettering")).is_empty()
+  expect tab.texts(css("#stage .lettering")).is_empty()
 }

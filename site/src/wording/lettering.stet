@@ -2,7 +2,7 @@
 import ../carton/carton { Carton }
 import ../carton/design { Face, Wording }
 import ../carton/markings
-import ../carton/parts { Part }
+import ../carton/parts { Part, all_parts }
 import ./helvetica
 import ./rooms
 import ./setting { Block, Line }
@@ -18,6 +18,8 @@ pub fn Lettering.new(carton: Carton) -> Lettering {
 }
 
 pub fn Lettering.of(self, face: Face) -> Outcome { @outcomes[Int(face)] }
+
+pub fn Lettering.lines(self) -> List<Line> { all_parts.flat_map(part => @lines_on(part)) }
 
 pub fn Lettering.lines_on(self, part: Part) -> List<Line> {
   for found in @outcomes {

@@ -2,7 +2,6 @@
 import ../carton/carton { Carton }
 import ../carton/design { Design, Face }
 import ../carton/geometry { Rect, mm }
-import ../carton/layout
 import ../carton/outlines
 import ../carton/parts { Part, has_part, lid_wall }
 import ../carton/windows
@@ -35,24 +34,7 @@ pub fn on_part(carton: Carton, part: Part) -> List<Rect> {
   require has_part(carton.design, part)
 
   design = carton.design
-  room = whole_face(design, part).grown(-margin)
-  if carton.window is not :cut(_) or part != :wall(design.window.wall) { return [room] }
-  frame = windows.area(design).grown(margin)
-  [
-    Rect { ..room, bottom: frame.top },
-    // A window beside the thumb notch may be higher than all of the room.
-    Rect { ..room, top: min(room.top, frame.bottom) },
-    Rect { ..room, right: frame.left },
-    Rect { ..room, left: frame.right },
-  ]
-}
-
-// This leaves out a hang tab, and the band that a thumb notch is in.
-fn whole_face(design: Design, part: Part) -> Rect {
-  require has_part(design, part)
-
-  :wall(wall) = part else return layout.bounds(design, part)
-  var face = layout.face(design, wall)
-  if outlines.thumb_notch(design, wall) is some(notch) { face.top = notch.bottom }
-  face
+  room = outlines.plain_face(design, part).grown(-margin)
+  if not carton.has_window_in(part) { return [room] }
+  room.strips_round(windows.area(design).grown(margin))
 }
