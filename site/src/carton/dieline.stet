@@ -82,7 +82,7 @@ pub fn label_in(carton: Carton, panel: Panel, room: Rect) -> Label {
 }
 
 // A part of a panel that has room for writing, away from its holes.
-pub fn free_board(carton: Carton, panel: Panel) -> Rect {
+fn free_board(carton: Carton, panel: Panel) -> Rect {
   (design, rect) = (carton.design, panel.bounds)
   match panel.part {
     :wall(_) => {

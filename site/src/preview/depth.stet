@@ -2,12 +2,17 @@
 //
 // Sorting by distance won't do, since a small flap often lies just behind a large wall. So this
 // divides space by one face's plane at a time, and cuts in two any face that goes through it.
+import ../wording/setting { Line }
 import ./folding { Spot }
 
 pub type Paint = printed | reverse | product | glue | edge | fold
 
-// A ring of two spots is a line. One that's inside another is a hole.
-pub data Patch { paint: Paint, rings: List<List<Spot>> }
+// `placing` is an SVG transform, which puts the line in the picture.
+pub data SeenLine { line: Line, placing: Text }
+
+// A ring of two spots is a line. One that's inside another is a hole. Wording only shows inside the
+// rings, so both halves of a patch that's cut in two have all of it.
+pub data Patch { paint: Paint, rings: List<List<Spot>>, wording: List<SeenLine> = [] }
 
 // `outline` encloses all of the patches. `normal` points to the side that the eye is on.
 pub data Face { normal: Spot, outline: List<Spot>, patches: List<Patch> }
@@ -60,7 +65,7 @@ fn placing(face: Face, divider: Face) -> Placing {
 fn Face.part_where(self, level: fn(Spot) -> F64) -> Face {
   patches = @patches.map(patch => {
     rings = patch.rings.map(ring => clip(ring, level)).filter(ring => not ring.is_empty())
-    Patch { paint: patch.paint, rings }
+    Patch { ..patch, rings }
   })
 
   Face { normal: @normal, outline: clip(@outline, level), patches }

@@ -4,24 +4,22 @@ import extra/space { Bounds, Pose }
 import ../carton/carton { Carton }
 import ../carton/cuts
 import ../carton/design { Design }
-import ../carton/dieline
-import ../carton/geometry { Point, Segment, to_mm }
+import ../carton/geometry { Point, Segment, mm, to_mm }
 import ../carton/pattern { Panel }
+import ../wording/lettering { Lettering }
+import ../wording/setting { Line }
 import ./assembly
 import ./camera { Camera }
-import ./depth { Face, Paint, Patch }
+import ./depth { Face, Paint, Patch, SeenLine }
 import ./folding { Spot, on_sheet }
 
 // The picture runs this far each way from its middle.
 pub const half_size = 300.0
-pub const font_size = 20.0
 
-// `light` is from 0, in full shade, to 1.
-pub data Shape { paint: Paint, path: Text, light: F64 }
+// `light` is from 0, in full shade, to 1. Wording is painted with its shape, and clipped to it.
+pub data Shape { paint: Paint, path: Text, light: F64, wording: List<SeenLine> }
 
-// `lettering` places the product's name, if the front can be seen. It's an SVG transform, for text
-// that's centered on the origin and has the size `font_size`.
-pub data Scene { shadow: Text, shapes: List<Shape>, product_opacity: F64, lettering: Text? }
+pub data Scene { shadow: Text, shapes: List<Shape>, product_opacity: F64 }
 
 // A camera that's aimed at the carton, and far enough back to take in all of it.
 data Lens { camera: Camera, center: Spot, radius: F64 }
@@ -46,20 +44,19 @@ fn Lens.path(self, rings: [List<Spot>]) -> Text {
   path
 }
 
-pub fn Scene.new(carton: Carton, progress: F64, camera: Camera) -> Scene {
+pub fn Scene.new(carton: Carton, lettering: Lettering, progress: F64, camera: Camera) -> Scene {
   (design, panels) = (carton.design, carton.pattern.panels)
   poses = folding.poses(design, carton.pattern, progress)
   whole = Bounds.from_points(panels.flat_map(it => posed(it.bounds.corners(), poses[it.part])))
   lens = Lens { camera, center: whole.center(), radius: whole.size().length() / 2.0 }
   arrival = assembly.done(design, :product, progress)
 
-  var faces = panels.map(panel => panel_face(carton, panel, poses[panel.part], lens))
+  var faces = panels.map(panel => panel_face(carton, lettering, panel, poses[panel.part], lens))
   if arrival > 0.0 { faces.append(product_faces(design, arrival, lens)) }
   Scene {
     shadow: shadow(whole, lens),
     shapes: depth.far_to_near(faces).flat_map(face => shapes_of(face, lens)),
     product_opacity: min(1.0, 8.0 * arrival),
-    lettering: lettering(carton, lens),
   }
 }
 
@@ -71,12 +68,23 @@ fn Lens.sees_ring(self, points: [Point], pose: Pose<F64>) -> List<Spot> {
   posed(points, pose).map(spot => @sees(spot))
 }
 
-fn panel_face(carton: Carton, panel: Panel, pose: Pose<F64>, lens: Lens) -> Face {
+fn panel_face(
+  carton: Carton,
+  lettering: Lettering,
+  panel: Panel,
+  pose: Pose<F64>,
+  lens: Lens,
+) -> Face {
   outline = lens.sees_ring(panel.outline, pose)
   outward = lens.camera.sees(pose.turn.rotate(vec3(0.0, 0.0, 1.0)))
   is_reverse = not lens.faces(outline[0], outward)
   patches = artwork(carton, panel, is_reverse).map(((paint, rings)) => {
-    Patch { paint, rings: rings.map(ring => lens.sees_ring(ring, pose)) }
+    lines = if paint == :printed { lettering.lines_on(panel.part) } else { [] }
+    Patch {
+      paint,
+      rings: rings.map(ring => lens.sees_ring(ring, pose)),
+      wording: lines.map(line => lens.sees_line(line, pose)),
+    }
   })
 
   Face { normal: if is_reverse { -outward } else { outward }, outline, patches }
@@ -127,33 +135,26 @@ fn product_faces(design: Design, arrival: F64, lens: Lens) -> List<Face> {
 fn shapes_of(face: Face, lens: Lens) -> List<Shape> {
   lamp = vec3(-0.45, 0.7, 0.55).normalize_or_zero()
   light = (1.0 + face.normal.dot(lamp)) / 2.0
-  face.patches.map(patch => Shape { paint: patch.paint, path: lens.path(patch.rings), light })
+  face.patches.map(patch => Shape {
+    paint: patch.paint,
+    path: lens.path(patch.rings),
+    light,
+    wording: patch.wording,
+  })
 }
 
-// Everything folds away behind the front, so nothing can hide the lettering on it.
-fn lettering(carton: Carton, lens: Lens) -> Text? {
-  front = try carton.pattern.panels.first_where(panel => panel.part == :wall(:front))
-  room = dieline.free_board(carton, front)
-  middle = on_sheet(room.center())
-  if not lens.faces(lens.sees(middle), lens.camera.sees(vec3(0.0, 0.0, 1.0))) { return none }
+// SVG has no perspective, so this gets both ends of the line right, and its height in the middle.
+fn Lens.sees_line(self, line: Line, pose: Pose<F64>) -> SeenLine {
+  (start, way, width) = (line.start(), line.upright.y, line.area.width())
+  points = [(0, 0), (width, 0), (width / 2, 0), (width / 2, -mm)].map(((along, up)) => {
+    Point { x: start.x + way * along, y: start.y + way * up }
+  })
 
-  widest = to_mm(room.width()) / max(5.0, ems(carton.design.name) + 1.0)
-  step = min(widest, to_mm(room.height()) / 2.0) / font_size
-  origin = lens.project(lens.sees(middle))
-  right = lens.project(lens.sees(middle + vec3(step, 0.0, 0.0))) - origin
-  down = lens.project(lens.sees(middle - vec3(0.0, step, 0.0))) - origin
-  columns = [right, down, origin].map(it => "{it.x.to_fixed(3)} {it.y.to_fixed(3)}")
-  "matrix({columns.join(" ")})"
-}
-
-// A generous guess at the width of some text, as a multiple of its size.
-fn ems(text: Str) -> F64 {
-  var width = 0.0
-  for letter in text.chars {
-    width += if letter is 'a'..='z' | ' ' { 0.55 } else { 1.0 }
-  }
-
-  width
+  [from, to, middle, below] =
+    @sees_ring(points, pose).map(seen => @project(seen)) else panic("four points were seen")
+  columns = [(to - from) / to_mm(width), below - middle, from]
+  numbers = columns.map(it => "{it.x.to_fixed(4)} {it.y.to_fixed(4)}")
+  SeenLine { line, placing: "matrix({numbers.join(" ")})" }
 }
 
 // The patch of floor under the carton, unless that's seen from below.

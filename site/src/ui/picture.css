@@ -3,11 +3,3 @@ path { fill: currentColor; fill-rule: evenodd }
 .shadow { fill: rgb(20 28 20 / 32%); filter: blur(12px) }
 .paint-edge, .paint-fold { fill: none; stroke: currentColor; stroke-width: 1.4; stroke-linecap: round }
 .paint-fold { stroke-opacity: 0.6 }
-
-.lettering {
-  fill: #33261c;
-  font-family: var(--font-heading);
-  font-style: italic;
-  text-anchor: middle;
-  dominant-baseline: central;
-}

@@ -2,7 +2,8 @@ import ../carton/design { Board }
 import ../editor
 import ../player
 import ../preview/depth { Paint }
-import ../preview/scene { Scene, font_size, half_size }
+import ../preview/scene { Scene, half_size }
+import ./printed_line { PrintedLine }
 
 // A hue, a saturation and a lightness, in full light.
 table color(paint: Paint, board: Board) -> (Int, Int, F64) {
@@ -20,7 +21,7 @@ table color(paint: Paint, board: Board) -> (Int, Int, F64) {
 }
 
 pub view Picture() {
-  live scene = Scene(editor.carton, player.progress, player.camera)
+  live scene = Scene(editor.carton, editor.lettering, player.progress, player.camera)
 
   <svg viewBox="{-half_size} {-half_size} {2.0 * half_size} {2.0 * half_size}" aria-hidden="true">
     <path class="shadow" d={@scene.shadow}/>
@@ -32,9 +33,14 @@ pub view Picture() {
         style.color="hsl({hue} {saturation}% {lightness * (0.64 + 0.38 * shape.light)}%)"
         opacity={if shape.paint == :product { @scene.product_opacity } else { 1.0 }}
       />
-    }
-    if @scene.lettering is some(placing) {
-      <text class="lettering" transform={placing} font-size={font_size}>{editor.design.name}</text>
+      if not shape.wording.is_empty() {
+        <clipPath id="shape-{i}"><path d={shape.path}/></clipPath>
+        <g clip-path="url(#shape-{i})">
+          for at, seen in shape.wording key at {
+            <PrintedLine line={seen.line} placing={seen.placing}/>
+          }
+        </g>
+      }
     }
   </svg>
 }

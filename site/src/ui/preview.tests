@@ -1,5 +1,6 @@
 import test_tabs { BrowserTab, css, open_blank_tab, wait }
-import ./steps { enter, open_page }
+import ../wording/samples { ingredients, soap_with }
+import ./steps { enter, open_design, open_page }
 
 with test_tabs
 
@@ -79,4 +80,14 @@ test "the product's name is on the front, and can't be seen from behind" {
   expect tab.texts(css("#stage .lettering")) == ["Oat & Honey"]
   for _ in 0..8 { tab.press_in(css("#stage"), "left") }
   expect tab.texts(css("#stage .lettering")).is_empty()
+}
+
+test "the preview has the lines that will print, on the faces that are turned this way" {
+  tab = open_design(soap_with(:right, ingredients))
+  tab.type(slider, "100")
+  printed = tab.texts(css("#pattern .lettering"))
+  expect printed.has("Ingredients")
+    and tab.texts(css("#stage .lettering")).sorted() == printed.sorted()
+  enter(tab, "Depth", "25")
+  expect tab.texts(css(".lettering")) == ["Lavender Soap", "Lavender Soap"]
 }

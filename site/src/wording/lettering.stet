@@ -21,9 +21,10 @@ pub fn Lettering.of(self, face: Face) -> Outcome { @outcomes[Int(face)] }
 
 pub fn Lettering.lines(self) -> List<Line> { all_parts.flat_map(part => @lines_on(part)) }
 
+// This leaves out the empty lines, which only space the others.
 pub fn Lettering.lines_on(self, part: Part) -> List<Line> {
   for found in @outcomes {
-    if found is :printed(panel, block) and panel == part { return block.lines }
+    if found is :printed(panel, block) and panel == part { return block.lines.filter(line => line.area.has_area()) }
   }
 
   []
