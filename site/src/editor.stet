@@ -24,6 +24,7 @@ pub live unit = @saved_unit.value
 pub live design = with_drag(@saved.value, @drag)
 pub live carton = Carton(@design)
 pub live lettering = Lettering(@carton)
+pub live is_dragging = @drag is not none
 pub live can_undo = @history.can_undo()
 pub live can_redo = @history.can_redo()
 

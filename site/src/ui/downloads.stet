@@ -8,7 +8,7 @@ import ../files/pdf_file
 import ../files/svg_file
 import ../files/tiling { Paper, Tiling }
 import ./fields { Switch, Tiles }
-import ./window_settings { WindowNotice }
+import ./notices { Notices }
 
 var is_open = false
 var paper = Paper.a4
@@ -37,7 +37,7 @@ pub view Downloads() {
             <Icon name={icons.x}/>
           </button>
         </header>
-        <WindowNotice/>
+        <Notices/>
         <ToPrint/>
         <ToCut/>
         <section>

@@ -3,6 +3,7 @@
   --crease: #1f6fd0;
   --glue: #e9a820;
   --reverse-glue: #f3e2b4;
+  overflow: clip;
 }
 
 /* A cutting mat. */
@@ -18,8 +19,20 @@
     light-dark(#2c5a50, #1c3832);
 }
 
-/* This floats, so that the pattern doesn't jump while its window is being dragged. */
-.notice { position: absolute; inset: 0.625rem 0.625rem auto }
+.bench { display: grid; grid-template: minmax(0, 1fr) auto / minmax(0, 1fr); min-height: 0 }
+.held { height: var(--held-height) }
+.notices { position: relative; display: grid; gap: 0.375rem }
+.notices:has(> :global(*)) { margin-top: 0.5rem }
+
+/* Where the page scrolls, notices make it longer. Otherwise they take their room from the mat. */
+@media (width < 1100px) {
+  .pane.pattern { grid-template-rows: none }
+  .mat { height: 24rem }
+}
+
+@media (width >= 1100px) {
+  .notices { max-height: 30dvh; overflow-y: auto }
+}
 
 svg { display: block; width: 100%; height: 100%; user-select: none }
 path { fill: none; vector-effect: non-scaling-stroke; stroke-linejoin: round }

@@ -1,12 +1,13 @@
+import page
 import extra/zoomable { Zoomable }
 import ../carton/dieline { Dieline }
 import ../editor
 import ../svg
 import ../wording/labels
 import ./figures { Figures }
+import ./notices { Notices }
 import ./printed_line { PrintedLine }
 import ./window_grips { WindowGrips }
-import ./window_settings { WindowNotice }
 
 pub view FlatPattern() {
   live dieline = labels.make_way(editor.carton, editor.lettering)
@@ -17,24 +18,42 @@ pub view FlatPattern() {
       <h2 id="pattern-title">"Flat pattern"</h2>
       <p>"Seen from the printed side"</p>
     </header>
-    <div class="mat">
-      <Zoomable label="Pattern" fills>
-        <svg id="pattern" viewBox={svg.view_box(@frame)} role="group" aria-label="Cutting pattern">
-          <Hatching spacing={svg.number(@frame.width()) / 120.0}/>
-          <Lines dieline={@dieline}/>
-          for i, line in editor.lettering.lines() key i {
-            <PrintedLine line={line} placing={svg.line_placing(line)}/>
-          }
-          if editor.design.wants_window { <WindowGrips frame={@frame}/> }
-        </svg>
-      </Zoomable>
-      <div class="notice"><WindowNotice/></div>
+    <div class="bench">
+      <div class="mat">
+        <Zoomable label="Pattern" fills>
+          <svg id="pattern" viewBox={svg.view_box(@frame)} role="group" aria-label="Cutting pattern">
+            <Hatching spacing={svg.number(@frame.width()) / 120.0}/>
+            <Lines dieline={@dieline}/>
+            for i, line in editor.lettering.lines() key i {
+              <PrintedLine line={line} placing={svg.line_placing(line)}/>
+            }
+            if editor.design.wants_window { <WindowGrips frame={@frame}/> }
+          </svg>
+        </Zoomable>
+      </div>
+      <NoticeShelf/>
     </div>
     <footer>
       <Legend/>
       <Figures/>
     </footer>
   </section>
+}
+
+// This keeps its height while the window is dragged, or the pattern would jump under the pointer.
+// Until that's let go, a new notice lies over the key.
+view NoticeShelf() {
+  var held_height: F64? = none
+
+  task hold_height {
+    restart on editor.is_dragging
+
+    @held_height = if editor.is_dragging { page.rect("#shelf")?.height } else { none }
+  }
+
+  <div id="shelf" class.held={@held_height is not none} style.--held-height="{@held_height else 0.0}px">
+    <div class="notices"><Notices/></div>
+  </div>
 }
 
 view Lines(dieline: Dieline) {

@@ -137,3 +137,15 @@ test "a whole drag is one step to undo" {
   tab.click("Undo")
   expect shift(tab) == ("0", "-12") and tab.is_disabled("Undo")
 }
+
+test "the pattern holds still, and in view, while a drag brings a notice or ends one" {
+  tab = open_page()
+  for (right, count) in [(-25.0, 1), (25.0, 0)] {
+    hold = grab(tab, "#window")
+    mat = tab.bounding_box(css(".mat"))
+    pull(tab, hold, right, 0.0)
+    expect alerts(tab).size == count and tab.bounding_box(css(".mat")) == mat
+    expect count == 0 or tab.bounding_box(css(".trouble")).y >= mat.y + mat.height
+    tab.pointer_up()
+  }
+}

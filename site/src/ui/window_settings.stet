@@ -1,4 +1,3 @@
-import icons { Icon }
 import ../carton/design { Shape, Wall, farthest_offset, longest_side, smallest_window }
 import ../carton/geometry { Rect, mm }
 import ../carton/windows
@@ -82,29 +81,5 @@ view Measurements() {
       most={farthest_offset}
       on.set={editor.change(it => it.window.up = value)}
     />
-  </div>
-}
-
-pub view WindowNotice() {
-  if editor.carton.window is :refused(why) {
-    <Notice is_refused>
-      <b>"The window won’t be cut. "</b>{reasons.explain(why, editor.design, editor.unit)}
-    </Notice>
-  } else if reasons.warning(editor.carton, editor.unit) is some(warning) {
-    <Notice>{warning}</Notice>
-  }
-}
-
-view Notice(is_refused: Bool = false, children: view()) {
-  <div class="trouble" class.warning={not is_refused}>
-    <Icon name={icons.triangle_alert}/>
-    <p role="alert">children()</p>
-    if editor.carton.fitted_window() is some(fitted) {
-      <button class="small" on.click={editor.change(it => it.window = fitted)}>
-        "Make it fit"
-      </button>
-    } else if is_refused {
-      <small>"This wall is too small for any window."</small>
-    }
   </div>
 }

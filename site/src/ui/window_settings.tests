@@ -108,9 +108,12 @@ fn window_size(tab: BrowserTab) -> (Text, Text) {
   (tab.value("Window width"), tab.value("Window height"))
 }
 
+// On these low cartons, the window leaves no room for the product's name.
+const front_is_blank = "The front is left blank. Its wording doesn’t fit, even at 6 points."
+
 fn each_tuck_hides(tab: BrowserTab, figure: Str) -> Bool {
   hides = "tuck will hide {figure} of the window."
-  alerts(tab) == ["The top {hides} The bottom {hides}"] and is_cut(tab)
+  alerts(tab) == ["The top {hides} The bottom {hides}", front_is_blank] and is_cut(tab)
 }
 
 test "a refused window has no warning, and is shrunk to fit between two tucks" {
@@ -124,7 +127,7 @@ test "a refused window has no warning, and is shrunk to fit between two tucks" {
 
   expect is_refused(tab, "cross the edge of the front, so its frame would be broken")
   tab.click("Make it fit")
-  expect window_size(tab) == ("36", "33") and is_cut(tab) and alerts(tab).is_empty()
+  expect window_size(tab) == ("36", "33") and is_cut(tab) and alerts(tab) == [front_is_blank]
   tab.click("Thumb notch")
   enter(tab, "Window height", "40")
   enter(tab, "Shift up", "0")

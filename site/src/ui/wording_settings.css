@@ -10,5 +10,7 @@ label { gap: 0.125rem; min-width: 0; font-size: 0.75rem; font-weight: 500 }
 /* A phone zooms in on a field with smaller text than this. */
 label :global(input), textarea { width: 100%; min-width: 0; font-size: 1rem }
 
+/* There's always room for two lines, so that what's below doesn't move as it's being clicked. */
+.hint { min-height: 2lh }
 .outcome { color: var(--foreground) }
 .mistake { margin: 0; font-size: 0.8125rem; color: var(--refusal) }
