@@ -3,8 +3,9 @@ import markup
 import ../carton/dieline { Dieline, Label }
 import ../carton/geometry { mm }
 import ../svg
+import ../wording/setting { Line }
 
-pub fn write(dieline: Dieline) -> Text {
+pub fn write(dieline: Dieline, wording: [Line] = []) -> Text {
   frame = dieline.sheet.grown(5 * mm)
   (width, height) = ("{svg.number(frame.width())}mm", "{svg.number(frame.height())}mm")
   creases = dieline.creases.map(crease => path(svg.segment(crease)))
@@ -14,6 +15,7 @@ pub fn write(dieline: Dieline) -> Text {
     <g id="glue" fill="#f7cc66">{glue_areas(dieline, on_reverse: false)}</g>
     <g id="glue-on-reverse" fill="#faf2d9">{glue_areas(dieline, on_reverse: true)}</g>
     <g id="upright" fill="#595959" font-family="sans-serif" text-anchor="middle">{dieline.labels.map(label)}</g>
+    <g id="wording" fill="#000000" font-family="Helvetica, Arial, sans-serif" style="font-kerning: none; font-variant-ligatures: none">{wording.map(printed)}</g>
     <g id="creases" fill="none" stroke="#0000ff" stroke-width="0.2" stroke-dasharray="2 1">{creases}</g>
     <g id="cuts" fill="none" stroke="#ff0000" stroke-width="0.2">{cuts}</g>
     </svg>
@@ -34,5 +36,12 @@ fn label(of: Label) -> Html {
     """
   """
     {arrow}<text transform="{svg.placing(of)}" font-size="{svg.number(of.size)}">{of.text}</text>
+    """
+}
+
+fn printed(line: Line) -> Html {
+  (size, width) = (line.font.size_in_mm().to_fixed(4), svg.number(line.area.width()))
+  """
+    <text transform="{svg.line_placing(line)}" font-size="{size}" font-weight="{svg.weight(line.font)}" textLength="{width}" lengthAdjust="spacingAndGlyphs" xml:space="preserve">{line.text}</text>
     """
 }

@@ -1,6 +1,8 @@
 import ../carton/carton { Carton }
-import ../carton/design { Design }
+import ../carton/design { Design, Wording }
 import ../carton/geometry { Point, Rect }
+import ../wording/lettering { Lettering }
+import ../wording/samples { french, soap_with, worded }
 import ./drawings { Drawing, Words, drawing_of, facing, read_mm, with_window }
 
 fn group(file: Str, id: Str) -> Text {
@@ -37,11 +39,15 @@ fn read_paths(file: Str, id: Str, are_closed: Bool) -> List<List<Point>> {
   })
 }
 
+fn unescaped(text: Str) -> Text {
+  text.replace("&lt;", "<").replace("&gt;", ">").replace("&amp;", "&")
+}
+
 fn read_words(element: Str) -> Words {
-  [_, place, turn] = element.split('(').list().map(it => Text(it.cut(')').0))
+  [_, place, turn] = element.cut('>').0.split('(').list().map(it => Text(it.cut(')').0))
     else panic("the text isn't moved and turned")
   Words {
-    text: element.cut('<').0.cut('>').1 else "",
+    text: unescaped(element.cut('<').0.cut('>').1 else ""),
     baseline: read_point(place),
     upright: facing(turn.to_int() else panic("that isn't an angle")),
   }
@@ -79,4 +85,26 @@ test "cuts are solid red and creases dashed blue, which is how a machine tells t
   })
 
   expect styles[0] == ["none", "#ff0000"] and styles[1] == ["none", "#0000ff", "2 1"]
+}
+
+test "the wording has a layer, with each line in its place, and the others stay as they are" (
+  design: Design,
+) {
+  carton = Carton(worded(design))
+  lines = Lettering(carton).lines()
+  (file, plain) = (write(Dieline(carton), wording: lines), write(Dieline(carton)))
+  layer = group(file, "wording")
+  expect layer.split_text("<text")[1..].map(read_words)
+    == lines.map(it => Words { text: it.text, baseline: it.start(), upright: it.upright })
+  expect file.replace(layer, group(plain, "wording")) == plain
+}
+
+test "wording is black Helvetica at its true size, and none of it is taken for markup" {
+  carton = Carton(soap_with(:back, Wording { small_print: french }))
+  layer = group(write(Dieline(carton), wording: Lettering(carton).lines()), "wording")
+  expect layer.starts_with(`<g id="wording" fill="#000000" font-family="Helvetica,`)
+  expect layer.contains(">Crème &amp; miel (50%) &lt;new&gt; – 4 €</text>")
+  expect attributes(layer, "font-size") == ["5.6444", "2.8222"]
+  expect attributes(layer, "font-weight") == ["700", "400"]
+  expect attributes(layer, "textLength").map(it => (read_mm(it) + 50) / 100) == [405, 417]
 }

@@ -7,6 +7,7 @@ import ../files/dxf_file
 import ../files/pdf_file
 import ../files/svg_file
 import ../files/tiling { Paper, Tiling }
+import ../wording/labels
 import ./fields { Switch, Tiles }
 import ./notices { Notices }
 
@@ -16,6 +17,14 @@ var has_guides = true
 
 live marked = Dieline(editor.carton)
 live dieline = if @has_guides { @marked } else { Dieline { ..@marked, glue: [], labels: [] } }
+
+fn svg_drawing() -> Text {
+  if not @has_guides { return svg_file.write(@dieline) }
+  svg_file.write(
+    labels.make_way(editor.carton, editor.lettering),
+    wording: editor.lettering.lines(),
+  )
+}
 
 fn download(contents: Str, extension: Str, kind: Str) {
   (design, unit) = (editor.design, editor.unit)
@@ -83,13 +92,12 @@ view ToCut() {
     <h3>"Add artwork, or cut by machine"</h3>
     <p>
       "Cuts and creases are on separate layers, in millimeters. "
+      "The SVG has your wording as another. "
       "Set your machine to score the creases, or it will cut the carton apart. "
       "Try one carton before you cut many."
     </p>
     <div class="fields">
-      <button on.click={download(svg_file.write(@dieline), "svg", "image/svg+xml")}>
-        "Download SVG"
-      </button>
+      <button on.click={download(svg_drawing(), "svg", "image/svg+xml")}>"Download SVG"</button>
       <button on.click={download(dxf_file.write(@dieline), "dxf", "image/vnd.dxf")}>
         "Download DXF"
       </button>

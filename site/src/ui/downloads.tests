@@ -1,6 +1,7 @@
 import test_tabs { css }
 import ../carton/carton { Carton }
 import ../carton/design { Design, WindowPlan }
+import ../wording/lettering { Lettering }
 import ./steps { alerts, enter, open_design, open_page, unusual }
 
 with test_tabs
@@ -55,6 +56,13 @@ test "the guides can be left out, which keeps the creases, so the dialog says to
   expect tab.has_text(css("dialog"), "Set your machine to score the creases")
 }
 
+fn lettered_svg(design: Design) -> Text {
+  (carton, lettering) = (Carton(design), Lettering(Carton(design)))
+  file = svg_file.write(labels.make_way(carton, lettering), wording: lettering.lines())
+  expect file.contains(">{design.name}<")
+  file
+}
+
 // Each writer's own tests read its file back, so this shows that the page gives them all they need.
 test "each button gives the whole file, and leaving out the guides loses no cut or crease" {
   tab = open_design(unusual)
@@ -67,7 +75,7 @@ test "each button gives the whole file, and leaving out the guides loses no cut 
     for kind in ["PDF", "SVG", "DXF"] { tab.click("Download {kind}") }
     wanted += [
       pdf_file.write(lines, :letter, :inches),
-      svg_file.write(lines),
+      if lines == whole { lettered_svg(unusual) } else { svg_file.write(lines) },
       dxf_file.write(lines),
     ]
     tab.click("Mark the glue areas and upright arrows")
@@ -92,7 +100,7 @@ test "a window that a tuck hides is in all three files, with a warning on the pa
   lines = Dieline(Carton(high))
   expect lines.cuts.size == 2
   expect tab.downloads().map(it => it.text())
-    == [pdf_file.write(lines, :a4, :inches), svg_file.write(lines), dxf_file.write(lines)]
+    == [pdf_file.write(lines, :a4, :inches), lettered_svg(high), dxf_file.write(lines)]
 }
 
 test "the dialog moves a hidden window clear of its tuck, which is one step to undo" {
