@@ -2,25 +2,60 @@
 import ../carton/dieline { Dieline, Label }
 import ../carton/geometry { Point, Rect, mm }
 import ../units { Unit }
+import ../wording/setting { Line }
 import ./pdf_writer as pdf
 import ./tiling { Paper, Tile, Tiling, footer, margin }
 
+const black = "0 0 0"
 const gray = "0.35 0.35 0.35"
+const dark_glue = "0.97 0.8 0.4"
+const pale_glue = "0.98 0.95 0.85"
 const small_print = 2700
+
+// The side of the board that a page shows.
+table Side | title: Str {
+  printed  | "the printed side"
+  inside   | "the inside"
+}
 
 pub fn write(dieline: Dieline, paper: Paper, unit: Unit) -> Text {
   pages = Tiling(dieline.sheet, paper)
-  drawing = pdf.group(glue_areas(dieline) + lines(dieline) + dieline.labels.map(label_text))
+  drawing = pattern(dieline, :printed)
   contents = pages.tiles.map(tile => {
-    [framed(drawing, tile.area, pages), pdf.pen(gray)] + ruler(unit) + notes(tile, pages)
+    [framed(drawing, tile.area, pages), pdf.pen(gray)] + ruler(unit) + notes(tile, pages, :printed)
   })
 
   pdf.document(pages.page_width, pages.page_height, contents)
 }
 
-fn glue_areas(dieline: Dieline) -> List<Text> {
+// Two pages, for the outside and the inside of one sheet. It's none if that can't hold the pattern.
+pub fn write_card(dieline: Dieline, wording: [Line], paper: Paper, unit: Unit) -> Text? {
+  pages = Tiling(dieline.sheet, paper)
+  [tile] = pages.tiles else return none
+  outside: List<Text> = [
+    framed(pdf.group([pdf.pen(black)] + wording.map(printed)), tile.area, pages),
+  ]
+  behind =
+    pdf.group([pdf.mirror(pages.page_width), framed(pattern(dieline, :inside), tile.area, pages)])
+  inside = [behind, pdf.pen(gray)] + ruler(unit) + notes(tile, pages, :inside)
+  pdf.document(pages.page_width, pages.page_height, [outside, inside], has_wording: true)
+}
+
+fn printed(line: Line) -> Text {
+  pdf.group([pdf.transform(line.start(), line.upright), pdf.wording(line.text, line.font)])
+}
+
+fn pattern(dieline: Dieline, side: Side) -> Text {
+  pdf.group(
+    glue_areas(dieline, side)
+      + lines(dieline)
+      + dieline.labels.map(label => label_text(label, side))
+  )
+}
+
+fn glue_areas(dieline: Dieline, side: Side) -> List<Text> {
   areas = dieline.glue.flat_map(glue => [
-    pdf.pen(if glue.is_on_reverse { "0.98 0.95 0.85" } else { "0.97 0.8 0.4" }),
+    pdf.pen(if glue.is_on_reverse == (side == :printed) { pale_glue } else { dark_glue }),
     pdf.fill(glue.area.corners()),
   ])
   [pdf.group([pdf.clip(dieline.cuts)] + areas)]
@@ -37,13 +72,14 @@ fn lines(dieline: Dieline) -> List<Text> {
 
 // Helvetica's letters are about half as wide as its size, and an "m" is twice that. That's near
 // enough to center a word.
-fn label_text(label: Label) -> Text {
+fn label_text(label: Label, side: Side) -> Text {
   letters = label.text.size + label.text.bytes.count(letter => letter == 'm')
   start = Point { x: -label.size * letters * 23 / 100, y: 0 }
-  pdf.group([
-    pdf.transform(label.baseline(), label.upright),
-    pdf.text(label.text, start, label.size),
-  ])
+  var placing: List<Text> = [pdf.transform(label.baseline(), label.upright)]
+
+  // All of the inside is mirrored, so a name is mirrored back.
+  if side == :inside { placing.push(pdf.mirror(0)) }
+  pdf.group(placing + [pdf.text(label.text, start, label.size)])
 }
 
 // Puts one tile's part of the drawing above the footer.
@@ -65,14 +101,21 @@ fn ruler(unit: Unit) -> List<Text> {
   [pdf.stroke(bar.corners()), pdf.text(advice, Point { x: margin, y: margin + mm }, small_print)]
 }
 
-fn notes(tile: Tile, pages: Tiling) -> List<Text> {
+fn notes(tile: Tile, pages: Tiling, side: Side) -> List<Text> {
   var all: List<Text> = [
-    "Seen from the printed side. Cut the solid red lines, and score the dashed blue ones.",
+    "Seen from {side.title}. Cut the solid red lines, and score the dashed blue ones.",
     "Dark shading is glue, and pale shading is glued on the other side. Arrows point upright.",
   ]
   if pages.tiles.size > 1 {
     all.push(
       "Row {tile.row}, column {tile.column}. Trim to the gray frame, and tape the pages edge to edge."
+    )
+  }
+
+  if side == :inside {
+    edge = if pages.page_width <= pages.page_height { "long" } else { "short" }
+    all.push(
+      "Print page 1, turn the sheet over left to right, flipping on the {edge} edge, and print this page."
     )
   }
 

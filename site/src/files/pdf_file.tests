@@ -1,6 +1,9 @@
 import ../carton/carton { Carton }
-import ../carton/design { Design }
+import ../carton/design { Design, Wording }
 import ../carton/geometry { Direction }
+import ../examples
+import ../wording/lettering { Lettering }
+import ../wording/samples { french, soap_with, worded }
 import ./drawings { Drawing, Words, drawing_of, with_window }
 import ./printer { Mark, Page }
 
@@ -204,4 +207,89 @@ test "a name has its label's size, and starts half its width before the middle" 
   label = Label { text: "Front", center: Point { x: 0, y: 0 }, size: 5 * mm, upright: :up }
   file = write(Dieline { ..soap, labels: [label] }, :a4, :millimeters)
   expect file.contains("/F 5.00 Tf -5.750 0.000 Td (Front)")
+}
+
+fn card_for(design: Design, paper: Paper) -> Text? {
+  carton = Carton(design)
+  write_card(Dieline(carton), Lettering(carton).lines(), paper, :millimeters)
+}
+
+// Turns a sheet over from left to right, and looks at a page through the card.
+fn seen_through(page: Page) -> Page {
+  var marks = copy page.marks
+  for edit mark in marks {
+    for edit point in mark.points { point.x = page.paper.width() - point.x }
+    if edit mark.ink is :words(words) {
+      words.baseline.x = page.paper.width() - words.baseline.x
+      words.upright = drawings.facing(-words.upright.degrees)
+    }
+  }
+
+  Page { ..page, marks }
+}
+
+fn check_card(design: Design, paper: Paper) {
+  (dieline, wording) = (Dieline(Carton(design)), Lettering(Carton(design)).lines())
+  plain = printer.print(write(dieline, paper, :millimeters))
+  expect (card_for(design, paper) is none) == (plain.size > 1)
+  [outside, inside] =
+    printer.print(card_for(design, paper) else return) else panic("a card has two sides")
+  expect outside.paper == plain[0].paper and inside.paper == outside.paper
+  expect (outside.marks + inside.marks).all(it => it.type_style?.is_mirrored != true)
+
+  // The inside has all of the pattern, with the two kinds of glue swapped.
+  (through, whole) = (seen_through(inside), drawing_of(dieline))
+  lie = lie_of(through, dieline)
+  expect read_page(through, lie)
+    == Drawing { ..whole, glue: whole.reverse_glue, reverse_glue: whole.glue }
+  frame = Rect.between(inside.marks[0].clips[0][0], inside.marks[0].clips[0][2])
+  expect frame == frame_of(plain[0])
+
+  // The outside has only the wording, which is in its place on the pattern behind it.
+  expect outside.marks.size == wording.size
+  expect read_page(outside, lie).names
+    == wording.map(it => Words { text: it.text, baseline: it.start(), upright: it.upright })
+  for i, mark in outside.marks {
+    (font, style) = (wording[i].font, mark.type_style else panic("that isn't text"))
+    name = if font.weight == :bold { "Helvetica-Bold" } else { "Helvetica" }
+    expect style.font.contains("/BaseFont /{name} /Encoding /WinAnsiEncoding")
+    expect (style.size - font.size * 25_400 / 144).abs() <= 1
+    expect mark.color == [0.0, 0.0, 0.0] and goes_round(mark.clips[0], frame)
+  }
+}
+
+test "a card has the wording on its outside, and the pattern just behind that" (
+  design: Design,
+  paper: Paper,
+) {
+  check_card(worded(design), paper)
+}
+
+test "the same holds for the soap, which lies on its side on A4 and upright on A3" {
+  check_card(worded(examples.soap), each(Paper.a4, Paper.a3))
+}
+
+test "inside the soap's card, the right side's glue is dark and the seam's is pale" {
+  inside = printer.print(card_for(examples.soap, :a4) else "")[1]
+  expect (inside.paper.width(), inside.paper.height()) == (210 * mm, 297 * mm)
+  shades = inside.marks.filter(it => it.ink == :fill).map(it => {
+    (Rect.between(it.points[0], it.points[2]).width(), it.color[2] < 0.5)
+  })
+
+  expect shades == [(90 * mm, true), (82 * mm, false)]
+}
+
+test "the inside has the ruler, and says how to turn the sheet" {
+  tall = card_for(examples.soap, :a4) else ""
+  expect tall.contains("this is 50 mm long") and tall.contains("Seen from the inside.")
+  expect tall.contains(`turn the sheet over left to right, flipping on the long edge`)
+  wide = card_for(Design { width: 200 * mm }, :one_sheet) else ""
+  expect wide.contains(`turn the sheet over left to right, flipping on the short edge`)
+}
+
+test "wording is written in Windows-1252, and none of it can end its string" {
+  file =
+    card_for(soap_with(:back, Wording { small_print: "{french}\nsoft\u{ad}ly\\" }), :a4) else ""
+  expect file.contains(`(Cr\350me & miel \05050%\051 <new> \226 4 \200) Tj`)
+  expect file.contains(`(softly\134) Tj`) and file.bytes.all(it => it < 0x80)
 }

@@ -12,7 +12,11 @@ pub data Mark {
   color: List<F64>,
   is_dashed: Bool,
   clips: List<List<Point>>,
+  type_style: TypeStyle? = none,
 }
+
+// `font` is the font's own entry in the file, and `size` is in micrometers.
+pub data TypeStyle { font: Text, size: Int, is_mirrored: Bool }
 
 pub data Page { paper: Rect, marks: List<Mark> }
 
@@ -34,7 +38,14 @@ pub fn print(file: Str) -> List<Page> {
     stream = between(contents, "stream\n", "\nendstream")
     expect contents.contains("/Length {stream.size} ")
     paper = Rect { left: 0, bottom: 0, right: microns(size[0]), top: microns(size[1]) }
-    Page { paper, marks: follow(stream) }
+    var marks = follow(stream)
+    for edit mark in marks {
+      if edit mark.type_style is some(style) {
+        style.font = object(file, numbers_in(between(page, "{style.font} ", "R"))[0])
+      }
+    }
+
+    Page { paper, marks }
   })
 }
 
@@ -117,6 +128,26 @@ fn Pen.write(self, line: Str) -> Mark {
   (origin, above) = (@place(0.0, 0.0), @place(0.0, 1.0))
   upright = Direction.all.max_by(it => it.x * (above.x - origin.x) + it.y * (above.y - origin.y))
     else panic("there are no directions")
-  words = Words { text: between(line, "(", ") Tj"), baseline: origin, upright }
-  @mark(:words(words), [@place(start[0], start[1])])
+  words = Words { text: unescaped(between(line, "(", ") Tj")), baseline: origin, upright }
+  size = numbers_in(between(line, "BT", "Tf"))[0] * @matrix[0].hypot(@matrix[1])
+  is_mirrored = @matrix[0] * @matrix[3] < @matrix[1] * @matrix[2]
+  type_style = TypeStyle { font: between(line, "BT ", " "), size: microns(size), is_mirrored }
+  Mark { ..@mark(:words(words), [@place(start[0], start[1])]), type_style }
+}
+
+// Reads a string's octal codes. Of those where Windows-1252 differs from Unicode, it knows two.
+fn unescaped(string: Str) -> Text {
+  pieces = string.split('\\').list()
+  var text = Text(pieces[0])
+  for piece in pieces[1..] {
+    text.push_char(match piece[..3].parse_digits(8) else panic("that isn't an octal code") {
+      0x80 => '€'
+      0x96 => '–'
+      code => Char(u8(code))
+    })
+
+    text.add(piece[3..])
+  }
+
+  text
 }
