@@ -26,10 +26,16 @@ fn svg_drawing() -> Text {
   )
 }
 
-fn download(contents: Str, extension: Str, kind: Str) {
+fn download(contents: Str, extension: Str, kind: Str, suffix: Str = "") {
   (design, unit) = (editor.design, editor.unit)
   size = [design.width, design.depth, design.height].map(side => unit.number(side)).join("x")
-  Files.download(File([contents], "carton-{size}{unit.symbol}.{extension}", type: kind))
+  Files.download(File([contents], "carton-{size}{unit.symbol}{suffix}.{extension}", type: kind))
+}
+
+fn download_card() {
+  file = pdf_file.write_card(@dieline, editor.lettering.lines(), @paper, editor.unit)
+    else panic("a card is only offered if it fits its paper")
+  download(file, "pdf", "application/pdf", suffix: "-card")
 }
 
 pub view Downloads() {
@@ -48,6 +54,7 @@ pub view Downloads() {
         </header>
         <Notices/>
         <ToPrint/>
+        <OnCard/>
         <ToCut/>
         <section>
           <Switch
@@ -55,7 +62,10 @@ pub view Downloads() {
             is_on={@has_guides}
             on.switch={@has_guides = value}
           />
-          <p>"Turn this off to get just the cuts and the creases."</p>
+          <p>
+            "Turn this off to get just the cuts and the creases. "
+            "The SVG loses your wording too, but the card keeps it."
+          </p>
         </section>
       </div>
     </dialog.Dialog>
@@ -84,6 +94,26 @@ view ToPrint() {
     >
       "Download PDF"
     </button>
+  </section>
+}
+
+view OnCard() {
+  live papers = Paper.all.filter(it => Tiling(@dieline.sheet, it).tiles.size == 1)
+
+  <section id="card">
+    <h3>"Print your wording, with no lines on the outside"</h3>
+    if @papers.has(@paper) {
+      <p>
+        "This has two pages, for one sheet of the paper above. "
+        "Print the wording, turn the sheet over left to right, and print the lines to cut and score."
+      </p>
+      <button on.click={download_card()}>"Print on the card"</button>
+    } else {
+      <p class="unavailable" role="status">
+        "Print on the card needs a single sheet, and this pattern takes several pages of "
+        "{@paper.title}. It fits {@papers.map(it => it.title).join(" or ")}."
+      </p>
+    }
   </section>
 }
 

@@ -1,7 +1,9 @@
 import test_tabs { css }
 import ../carton/carton { Carton }
 import ../carton/design { Design, WindowPlan }
+import ../examples
 import ../wording/lettering { Lettering }
+import ../wording/samples { worded }
 import ./steps { alerts, enter, open_design, open_page, unusual }
 
 with test_tabs
@@ -140,7 +142,7 @@ test "whatever is pressed in the dialog keeps the focus there, until it's closed
 
   tab.press_in("Get the pattern", "enter")
   expect tab.is_focused("Close")
-  buttons = ["Make it fit", "Download PDF", "Download SVG", "Download DXF"]
+  buttons = ["Make it fit", "Download PDF", "Print on the card", "Download SVG", "Download DXF"]
   controls = buttons.map(text => css("dialog button", text: text)) + [css("dialog [role=switch]")]
   for control in controls {
     tab.press_in(control, "space")
@@ -149,4 +151,33 @@ test "whatever is pressed in the dialog keeps the focus there, until it's closed
 
   tab.press("escape")
   expect tab.is_focused("Get the pattern")
+}
+
+test "the card has the chosen paper, and keeps its wording when its marks are turned off" {
+  carton = Carton(worded(examples.soap))
+  (whole, wording) = (Dieline(carton), Lettering(carton).lines())
+  tab = open_design(carton.design)
+  tab.click("Get the pattern")
+  tab.click("US Letter")
+  for i, lines in [whole, Dieline { ..whole, glue: [], labels: [] }] {
+    tab.click("Print on the card")
+    file = tab.downloads()[i]
+    expect file.name == "carton-62x30x88mm-card.pdf" and file.text().contains("(Made by hand.)")
+    expect file.text() == pdf_file.write_card(lines, wording, :letter, :millimeters)
+    tab.click("Mark the glue areas and upright arrows")
+  }
+}
+
+test "a pattern of several pages has no card, and the dialog names the papers that it fits" {
+  tab = open_design(Design { ..examples.soap, width: 70_000, depth: 32_000, height: 95_000 })
+  tab.click("Get the pattern")
+  expect tab.count(css("#card button")) == 0
+    and tab.texts(css("#card p")) == [
+      "Print on the card needs a single sheet, and this pattern takes several pages of A4. "
+        + "It fits A3 or One sheet.",
+    ]
+  tab.click("Download PDF")
+  expect tab.downloads()[0].text().contains("/Count 2 ")
+  tab.click("A3")
+  expect tab.texts(css("#card button")) == ["Print on the card"]
 }
