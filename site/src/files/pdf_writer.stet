@@ -5,7 +5,12 @@ import ../wording/helvetica { Font }
 const points_per_mm = 72.0 / 25.4
 
 // Each page is a list of drawing commands, in millimeters from its bottom left corner.
-pub fn document(width: Microns, height: Microns, pages: [List<Text>], has_wording: Bool = false) -> Text {
+pub fn document(
+  width: Microns,
+  height: Microns,
+  pages: [List<Text>],
+  has_wording: Bool = false,
+) -> Text {
   size = [width, height].map(length => (to_mm(length) * points_per_mm).to_fixed(3)).join(" ")
   scale = points_per_mm.to_fixed(7)
   kids = List.filled_by(pages.size, i => "{4 + 2 * i} 0 R").join(" ")
@@ -17,7 +22,12 @@ pub fn document(width: Microns, height: Microns, pages: [List<Text>], has_wordin
 
   // The wording's two fonts come after the pages.
   after = 4 + 2 * pages.size
-  fonts = if has_wording { "/F 3 0 R /regular {after} 0 R /bold {after + 1} 0 R" } else { "/F 3 0 R" }
+  fonts = if has_wording {
+    "/F 3 0 R /regular {after} 0 R /bold {after + 1} 0 R"
+  } else {
+    "/F 3 0 R"
+  }
+
   for commands in pages {
     content = "{scale} 0 0 {scale} 0 0 cm\n{commands.join("\n")}"
     links = "/Parent 2 0 R /Resources << /Font << {fonts} >> >> /Contents {objects.size + 2} 0 R"

@@ -21,7 +21,12 @@ pub view FlatPattern() {
     <div class="bench">
       <div class="mat">
         <Zoomable label="Pattern" fills>
-          <svg id="pattern" viewBox={svg.view_box(@frame)} role="group" aria-label="Cutting pattern">
+          <svg
+            id="pattern"
+            viewBox={svg.view_box(@frame)}
+            role="group"
+            aria-label="Cutting pattern"
+          >
             <Hatching spacing={svg.number(@frame.width()) / 120.0}/>
             <Lines dieline={@dieline}/>
             for i, line in editor.lettering.lines() key i {
@@ -51,7 +56,11 @@ view NoticeShelf() {
     @held_height = if editor.is_dragging { page.rect("#shelf")?.height } else { none }
   }
 
-  <div id="shelf" class.held={@held_height is not none} style.--held-height="{@held_height else 0.0}px">
+  <div
+    id="shelf"
+    class.held={@held_height is not none}
+    style.--held-height="{@held_height else 0.0}px"
+  >
     <div class="notices"><Notices/></div>
   </div>
 }
