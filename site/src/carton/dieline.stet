@@ -62,6 +62,8 @@ spec fn is_crease_of(panel: Panel, line: Segment) -> Bool {
 }
 
 fn label_for(carton: Carton, panel: Panel) -> Label {
+  claim result.upright == markings.upright(panel.part)
+
   label_in(carton, panel, free_board(carton, panel))
 }
 

@@ -124,6 +124,13 @@ spec fn covers(from: Point, to: Point, line: Rect) -> Bool {
   edge.is_line() and line.is_line() and edge.contains(line)
 }
 
+// Whether no edge of a closed outline goes into a rectangle.
+pub spec fn keeps_out_of(outline: [Point], rect: Rect) -> Bool {
+  last = outline.last() else return true
+  not Rect.between(last, outline[0]).overlaps(rect)
+    and every i in 1..outline.size { not Rect.between(outline[i - 1], outline[i]).overlaps(rect) }
+}
+
 // The pattern's claims rest on `overlaps`, so this says what it means in terms of points.
 pub proof fn overlap_is_never_missed(a: Rect, b: Rect, point: Point) {
   claim if a.left < point.x < a.right and a.bottom < point.y < a.top and b.holds(point) {

@@ -1,7 +1,7 @@
 // The shape that each part is cut to, inside the rectangle that the layout gives it.
 import ./curves
 import ./design { Design, Wall }
-import ./geometry { Direction, Microns, Point, Rect, has_edge_along, mm }
+import ./geometry { Direction, Microns, Point, Rect, has_edge_along, keeps_out_of, mm }
 import ./layout
 import ./parts { End, Part, flap_at, has_part, parent_of, tucks_behind }
 
@@ -9,6 +9,7 @@ pub fn outline(design: Design, part: Part) -> List<Point> {
   require has_part(design, part)
   claim every point in result { layout.bounds(design, part).holds(point) }
   claim follows_creases(design, part, result)
+  claim if parts.is_face(design, part) { keeps_out_of(result, plain_face(design, part)) }
 
   rect = layout.bounds(design, part)
   (width, height) = (rect.width(), rect.height())

@@ -125,6 +125,15 @@ pub fn has_part(design: Design, part: Part) -> Bool {
   }
 }
 
+// Whether a part makes a whole face of the closed carton.
+pub spec fn is_face(design: Design, part: Part) -> Bool {
+  match part {
+    :wall(_) => true
+    :flap(end, wall) => flap_at(design, end, wall) is some(:lid | :outer_seal | :single_seal)
+    else => false
+  }
+}
+
 // The part that this one folds from. Only the front has none.
 pub fn parent_of(design: Design, part: Part) -> Part? {
   match part {

@@ -1,6 +1,6 @@
 // The flat pattern, and the rules that every pattern keeps.
 import ./design { Design }
-import ./geometry { Point, Rect, has_edge_along, mm }
+import ./geometry { Point, Rect, has_edge_along, keeps_out_of, mm }
 import ./layout
 import ./markings { Glue }
 import ./outlines
@@ -100,7 +100,17 @@ spec fn is_marked(design: Design, panel: Panel) -> Bool {
   is_in_tab = design.has_hang_tab and panel.part is :wall(:back) | :tab_liner
   panel.glue == markings.glue(design, panel.part)
     and (panel.hole is not none) == is_in_tab
+    and (if parts.is_face(design, panel.part) {
+      is_uncut(panel, outlines.plain_face(design, panel.part))
+    })
     and if panel.hole is some(hole) { is_well_inside(hole, panel.bounds) }
+}
+
+spec fn is_uncut(panel: Panel, face: Rect) -> Bool {
+  keeps_out_of(panel.outline, face)
+    and if panel.hole is some(hole) {
+      every point in hole { point.y >= face.top }
+    }
 }
 
 // A hole that's a millimeter from all of its panel's edges can't cut a crease.

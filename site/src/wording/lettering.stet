@@ -24,13 +24,23 @@ pub fn Lettering.lines(self) -> List<Line> { all_parts.flat_map(part => @lines_o
 // This leaves out the empty lines, which only space the others.
 pub fn Lettering.lines_on(self, part: Part) -> List<Line> {
   for found in @outcomes {
-    if found is :printed(panel, block) and panel == part { return block.lines.filter(line => line.area.has_area()) }
+    if found is :printed(panel, block) and panel == part {
+      return block.lines.filter(line => line.area.has_area())
+    }
   }
 
   []
 }
 
 pub fn outcome(carton: Carton, face: Face) -> Outcome {
+  claim if result is :printed(panel, block) {
+    rooms.part_for(carton.design, face) == panel
+      and rooms.on_part(carton, panel).has(block.room)
+      and every line in block.lines {
+        setting.is_in_place(line, block.room, markings.upright(panel))
+      }
+  }
+
   (design, wording) = (carton.design, carton.design.wording(face))
   if wording.heading.trim().is_empty() and wording.small_print.trim().is_empty() { return :empty }
   if face == :bottom and design.bottom == :snap_lock { return :blank(:snap_lock) }

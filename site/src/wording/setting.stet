@@ -15,6 +15,12 @@ data Row { text: Text, font: Font, width: Microns }
 
 // Of two rooms that allow the same size, this takes the first.
 pub fn largest(wording: Wording, rooms: [Rect], upright: Direction) -> Block? {
+  claim if result is some(block) {
+    smallest_type <= block.size <= wording.size
+      and rooms.has(block.room)
+      and every line in block.lines { is_in_place(line, block.room, upright) }
+  }
+
   for size in reverse smallest_type..=wording.size {
     for room in rooms {
       rows = rows_of(wording, size, room.width())
@@ -25,6 +31,16 @@ pub fn largest(wording: Wording, rooms: [Rect], upright: Direction) -> Block? {
   }
 
   none
+}
+
+// A line is inside its room, and as far from each side of it, to a micrometer.
+pub spec fn is_in_place(line: Line, room: Rect, upright: Direction) -> Bool {
+  (to_left, to_right) = (line.area.left - room.left, room.right - line.area.right)
+  line.area.width() >= 0
+    and line.area.height() >= 0
+    and room.contains(line.area)
+    and (to_left - to_right).abs() <= 1
+    and line.upright == upright
 }
 
 fn rows_of(wording: Wording, size: HalfPoints, width: Microns) -> List<Row> {
@@ -45,6 +61,9 @@ fn fit(rows: [Row], room: Rect) -> Bool {
 fn height(sizes: HalfPoints) -> Microns { (sizes * 635).ceil_div(3) }
 
 fn centered(rows: [Row], room: Rect, upright: Direction) -> List<Line> {
+  proved require fit(rows, room) and every row in rows { row.font.size > 0 and row.width >= 0 }
+  claim every line in result { is_in_place(line, room, upright) }
+
   top = room.top - (room.height() - height(rows.sum(row => row.font.size))) / 2
   var lines = List<Line>(), above: HalfPoints = 0
   for row in rows {
