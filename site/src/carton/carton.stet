@@ -4,6 +4,7 @@ import ./curves { fills }
 import ./design { Design, WindowPlan }
 import ./geometry { Microns, Point, Rect }
 import ./layout
+import ./markings
 import ./outlines
 import ./parts { End, Part }
 import ./pattern { Panel, Pattern }
@@ -150,4 +151,45 @@ pub proof fn fitting_keeps_its_word(before: Design, after: Carton) {
   claim if windows.fitted(before) is none { after.window is :refused(_) }
 
   windows.free_is_clear(area(after.design).grown(margin), after.design, after.pattern)
+}
+
+pub proof fn wording_changes_no_panel_or_window(a: Carton, b: Carton) {
+  require b.design == Design { ..a.design, name: b.design.name, wordings: b.design.wordings }
+  claim has_panels_of(a, b) and has_panels_of(b, a)
+  claim if a.window is :cut(_) or b.window is :cut(_) { a.window == b.window }
+
+  wording_changes_no_panel(a, b)
+  wording_changes_no_panel(b, a)
+}
+
+spec fn has_panels_of(a: Carton, b: Carton) -> Bool {
+  every panel in b.pattern.panels {
+    any other in a.pattern.panels { are_alike(panel, other) }
+  }
+}
+
+spec fn are_alike(a: Panel, b: Panel) -> Bool {
+  a.part == b.part and a.bounds == b.bounds and a.crease == b.crease and a.glue == b.glue
+}
+
+proof fn wording_changes_no_panel(a: Carton, b: Carton) {
+  require b.design == Design { ..a.design, name: b.design.name, wordings: b.design.wordings }
+  claim has_panels_of(a, b)
+
+  prove every panel in b.pattern.panels {
+    any other in a.pattern.panels { are_alike(panel, other) }
+  } by {
+    prove parts.has_part(a.design, panel.part)
+    prove a.pattern.panels.any(it => it.part == panel.part)
+    wording_changes_no_part(a.design, b.design, panel.part)
+  }
+}
+
+proof fn wording_changes_no_part(a: Design, b: Design, part: Part) {
+  require b == Design { ..a, name: b.name, wordings: b.wordings } and parts.has_part(a, part)
+  claim layout.bounds(a, part) == layout.bounds(b, part)
+  claim markings.glue(a, part) == markings.glue(b, part)
+  claim if parts.parent_of(a, part) is some(parent) {
+    layout.shared_edge(a, part, parent) == layout.shared_edge(b, part, parent)
+  }
 }

@@ -3,6 +3,7 @@ import ../carton/carton { Carton }
 import ../carton/design { Face, Wording }
 import ../carton/markings
 import ../carton/parts { Part, all_parts }
+import ./breaking { has_words, words }
 import ./helvetica
 import ./rooms
 import ./setting { Block, Line }
@@ -14,6 +15,8 @@ pub type Outcome = empty | printed(Part, Block) | blank(Reason)
 pub type Lettering { outcomes: List<Outcome> }
 
 pub fn Lettering.new(carton: Carton) -> Lettering {
+  claim every face: Face { result.of(face) == outcome(carton, face) }
+
   Lettering { outcomes: Face.all.map(face => outcome(carton, face)) }
 }
 
@@ -33,6 +36,12 @@ pub fn Lettering.lines_on(self, part: Part) -> List<Line> {
 }
 
 pub fn outcome(carton: Carton, face: Face) -> Outcome {
+  spec asked = carton.design.wording(face)
+
+  // A face that has words prints all of them, or none and has a reason.
+  claim (result is :empty) != (has_words(asked.heading) or has_words(asked.small_print))
+  claim if result is :printed(_, block) { setting.is_whole(block, asked) }
+  claim if result is :blank(reason) { is_first_reason(reason, carton, face) }
   claim if result is :printed(panel, block) {
     rooms.part_for(carton.design, face) == panel
       and rooms.on_part(carton, panel).has(block.room)
@@ -42,13 +51,24 @@ pub fn outcome(carton: Carton, face: Face) -> Outcome {
   }
 
   (design, wording) = (carton.design, carton.design.wording(face))
-  if wording.heading.trim().is_empty() and wording.small_print.trim().is_empty() { return :empty }
+  if not has_words(wording.heading) and not has_words(wording.small_print) { return :empty }
   if face == :bottom and design.bottom == :snap_lock { return :blank(:snap_lock) }
   part = rooms.part_for(design, face) else return :blank(:open_end)
   if first_unprintable(wording) is some(character) { return :blank(:character(character)) }
   block = setting.largest(wording, rooms.on_part(carton, part), markings.upright(part))
     else return :blank(:too_tight)
   :printed(part, block)
+}
+
+spec fn is_first_reason(reason: Reason, carton: Carton, face: Face) -> Bool {
+  (design, asked) = (carton.design, carton.design.wording(face))
+  if face == :top and design.top == :open { return reason == :open_end }
+  if face == :bottom and design.bottom == :open { return reason == :open_end }
+  if face == :bottom and design.bottom == :snap_lock { return reason == :snap_lock }
+  if first_unprintable(asked) is some(character) { return reason == :character(character) }
+  part = rooms.part_for(design, face) else return false
+  reason == :too_tight
+    and every room in rooms.on_part(carton, part) { not setting.fits(asked, 12, room) }
 }
 
 fn first_unprintable(wording: Wording) -> Char? {
