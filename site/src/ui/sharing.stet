@@ -19,8 +19,24 @@ var offered: Offer? = none
 
 fn path() -> Text { router.url.cut('?').0.cut('#').0 }
 
+// A host may refuse a long address, so a design that's longer than this goes after a "#", where it
+// isn't sent.
+const longest_query = 2000
+
+fn link_ending(design: Design) -> Text {
+  text = json.encode(design)
+  query = url.build_query([url.Param { name: "design", value: text }])
+  if query.size <= longest_query { "?{query}" } else { "#design={text.percent_encode()}" }
+}
+
+fn linked_text() -> Text? {
+  router.query("design") else Text(try router.fragment().strip_prefix("design="))
+}
+
 task open_link {
-  text = router.query("design") else return
+  restart on router.fragment()
+
+  text = linked_text() else return
   linked = json.try_decode<Design>(text) else {
     toasts.show("That link is damaged, so its carton couldn’t be opened.", kind: :error)
     return drop_link()
@@ -52,8 +68,7 @@ fn drop_link() { router.replace("?") }
 action copy_link() {
   skip if running
 
-  query = url.build_query([url.Param { name: "design", value: json.encode(editor.design) }])
-  if await Clipboard.write("{window.origin}{path()}?{query}") {
+  if await Clipboard.write("{window.origin}{path()}{link_ending(editor.design)}") {
     toasts.show("A link to this carton has been copied.", kind: :success)
   } else {
     toasts.show("This browser wouldn’t copy the link.", kind: :error)

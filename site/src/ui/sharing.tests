@@ -1,4 +1,5 @@
 import test_tabs { css, open_tab }
+import ../carton/design { Face, Wording }
 import ./steps { enter, link_to, open_design, open_page, unusual }
 
 with test_tabs
@@ -99,4 +100,24 @@ test "each example asks just when a link to it does, even if another tab has onl
       }
     }
   }
+}
+
+test "a link holds the most wording that there can be, and sends none of it to the host" {
+  var full = examples.soap
+  wording = Wording { heading: "€".repeat(30), small_print: "€+%41 #&é\n".repeat(60), size: 48 }
+  for face in Face.all { full.set_wording(face, wording) }
+  tab = open_page()
+  tab.store(:local, "design", json.encode(full))
+  tab.click("Copy a link")
+  (address, some(fragment)) = (tab.copied() else "").cut('#') else panic("the link has no fragment")
+  expect not address.has('?')
+
+  friend = open_tab("/#{fragment}", browser: "friend")
+  expect friend.stored(:local, "design") == json.encode(full) and friend.address() == "/"
+
+  // Pasted into a tab that already has the page, such a link doesn't load it again.
+  enter(tab, "Width", "70")
+  tab.visit("/#{fragment}")
+  tab.click("Replace it")
+  expect tab.value("Width") == "62" and tab.address() == "/"
 }
