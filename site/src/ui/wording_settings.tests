@@ -1,4 +1,4 @@
-import test_tabs { BrowserTab, css, open_tab }
+import test_tabs { BrowserTab, css, open_blank_tab, open_tab, role }
 import ../wording/samples { list, weight }
 import ./steps { alerts, enter, enter_small_print, open_page, pick_face }
 
@@ -96,4 +96,18 @@ test "an untouched soap that was saved before there was wording gives way with n
   tab.click("Candle")
   expect tab.count(css("dialog")) == 0 and tab.value("Heading") == "Fig Candle"
   expect tab.stored(:local, "design.unread") is none
+}
+
+test "on a phone, a tap on another face keeps what was typed" {
+  tab = open_blank_tab()
+  tab.add_touch_screen()
+  tab.set_reduced_motion(true)
+  tab.resize(340, 700)
+  tab.visit("/")
+  tab.type("Small print", weight)
+  tab.tap(role(:tab, "Bottom"))
+  expect entries(tab) == ["", "", "8"]
+  expect tab.texts(css("#stage .lettering")) == ["Lavender Soap", weight]
+  expect not tab.overflows_horizontally(css("html"))
+    and not tab.overflows_horizontally(css("[role=tablist]"))
 }
