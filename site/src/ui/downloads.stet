@@ -105,7 +105,7 @@ view OnCard() {
     if @papers.has(@paper) {
       <p>
         "This has two pages, for one sheet of the paper above. "
-        "Print the wording, turn the sheet over left to right, and print the lines to cut and score."
+        "The first has the wording, and the second has the lines and says how to turn the sheet."
       </p>
       <button on.click={download_card()}>"Print on the card"</button>
     } else {
