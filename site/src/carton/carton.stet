@@ -4,7 +4,6 @@ import ./curves { fills }
 import ./design { Design, WindowPlan }
 import ./geometry { Microns, Point, Rect }
 import ./layout
-import ./markings
 import ./outlines
 import ./parts { End, Part }
 import ./pattern { Panel, Pattern }
@@ -158,7 +157,7 @@ pub proof fn wording_changes_no_panel_or_window(a: Carton, b: Carton) {
   claim has_panels_of(a, b) and has_panels_of(b, a)
   claim if a.window is :cut(_) or b.window is :cut(_) { a.window == b.window }
 
-  wording_changes_no_panel(a, b)
+  wording_changes_no_panel(a, b)  // Each carton has the other's panels.
   wording_changes_no_panel(b, a)
 }
 
@@ -179,17 +178,6 @@ proof fn wording_changes_no_panel(a: Carton, b: Carton) {
   prove every panel in b.pattern.panels {
     any other in a.pattern.panels { are_alike(panel, other) }
   } by {
-    prove parts.has_part(a.design, panel.part)
     prove a.pattern.panels.any(it => it.part == panel.part)
-    wording_changes_no_part(a.design, b.design, panel.part)
-  }
-}
-
-proof fn wording_changes_no_part(a: Design, b: Design, part: Part) {
-  require b == Design { ..a, name: b.name, wordings: b.wordings } and parts.has_part(a, part)
-  claim layout.bounds(a, part) == layout.bounds(b, part)
-  claim markings.glue(a, part) == markings.glue(b, part)
-  claim if parts.parent_of(a, part) is some(parent) {
-    layout.shared_edge(a, part, parent) == layout.shared_edge(b, part, parent)
   }
 }

@@ -9,7 +9,6 @@ pub spec fn words(text: [u8]) -> List<List<u8>> { text.word_list() }
 pub fn has_words(text: Str) -> Bool {
   claim result == (words(text).size > 0)
 
-  proof trimming_keeps_words(text)
   not text.trim().is_empty()
 }
 

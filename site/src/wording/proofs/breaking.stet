@@ -1,3 +1,4 @@
+// Breaking text at a gap, or trimming the gaps from its ends, leaves its words as they were.
 part of breaking
 
 spec fn is_gap(byte: u8) -> Bool { byte is ' ' | '\t' | '\n' | '\r' | 12 }
@@ -9,26 +10,10 @@ proof fn breaking_keeps_words(text: [u8], at: Int) {
 
   if at == text.size { return }
   if is_gap(text[0]) {
-    a_first_gap_is_no_word(text)
-    if at > 0 {
-      a_first_gap_is_no_word(text[..at])
-      breaking_keeps_words(text[1..], at - 1)
-    }
+    if at > 0 { breaking_keeps_words(text[1..], at - 1) }
   } else {
     end = text.word_end(1)
-    prove text[..at].word_end(1) == end
     breaking_keeps_words(text[end..], at - end)
-  }
-}
-
-proof fn a_first_gap_is_no_word(text: [u8]) {
-  require text.size > 0 and is_gap(text[0])
-  claim words(text) == words(text[1..])
-
-  start = text.word_start(0)
-  prove text[1..].word_start(0) == start - 1
-  if start < text.size {
-    prove text[1..].word_end(start) == text.word_end(start + 1) - 1
   }
 }
 
@@ -46,7 +31,6 @@ proof fn gaps_are_no_words(text: [u8], start: Int, end: Int) {
   claim words(text[start..end]) == words(text)
 
   if start > 0 {
-    a_first_gap_is_no_word(text)
     gaps_are_no_words(text[1..], start - 1, end - 1)
   } else if end < text.size {
     breaking_keeps_words(text, text.size - 1)
