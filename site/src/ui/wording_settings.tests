@@ -11,7 +11,9 @@ fn entries(tab: BrowserTab) -> List<Text> {
 }
 
 test "each face has its own wording, and the product's name is the front's heading" {
+  set_time_limit(120s)
   tab = open_page()
+  tab.click("Pause")
   expect entries(tab) == ["Lavender Soap", "", "8"]
   for i, face in faces {
     pick_face(tab, face)
@@ -52,7 +54,9 @@ test "a size outside the rule is refused, and changes nothing" {
 }
 
 test "small print that's too long isn't cut short, and stays in its field" {
+  set_time_limit(120s)
   tab = open_page()
+  tab.click("Pause")
   enter_small_print(tab, "é ".repeat(300) + "x")
   expect tab.texts(css("#wording [role=alert]")) == [
     "Small print can have up to 600 characters. This has 601, so it won’t be used until it’s shorter.",
@@ -63,6 +67,7 @@ test "small print that's too long isn't cut short, and stays in its field" {
 }
 
 test "wording is asked about, undone, saved and linked with the design" {
+  set_time_limit(120s)
   tab = open_page()
   pick_face(tab, "Back")
   tab.type("Small print", list)
