@@ -8,6 +8,7 @@ import ./names
 import ./outlines
 import ./parts { flap_at }
 import ./pattern { Panel }
+import ./perforation { SlitLimit }
 import ./windows
 
 // A panel's name, under an arrow that shows which way is up. `size` is the height of its font.
@@ -15,6 +16,8 @@ pub data Label { text: Text, center: Point, size: Microns, upright: Direction }
 
 pub data Dieline {
   sheet: Rect,
+  // These stand in for the creases, once it's perforated. They're cut before any of the `cuts`.
+  slits: List<Segment> = [],
   // These are closed lines. The holes come first, to be cut while the sheet still holds the piece.
   cuts: List<List<Point>>,
   creases: List<Segment>,
@@ -59,6 +62,14 @@ pub fn Dieline.new(carton: Carton) -> Dieline {
 spec fn is_crease_of(panel: Panel, line: Segment) -> Bool {
   panel.crease?.line
     == Rect { left: line.from.x, bottom: line.from.y, right: line.to.x, top: line.to.y }
+}
+
+// The same lines, for a machine that can cut but can't score.
+pub fn Dieline.perforated(self, longest: SlitLimit) -> Dieline {
+  require @slits.is_empty() and @creases.all(perforation.can_take_slits)
+
+  slits = @creases.flat_map(crease => perforation.row(crease, longest))
+  Dieline { ..self, slits, creases: [] }
 }
 
 fn label_for(carton: Carton, panel: Panel) -> Label {

@@ -9,6 +9,7 @@ import ../carton/windows
 pub data Words { text: Text, baseline: Point, upright: Direction }
 
 pub data Drawing {
+  slits: List<List<Point>> = [],
   cuts: List<List<Point>> = [],
   creases: List<List<Point>> = [],
   glue: List<List<Point>> = [],
@@ -19,6 +20,7 @@ pub data Drawing {
 
 pub fn drawing_of(dieline: Dieline) -> Drawing {
   Drawing {
+    slits: dieline.slits.map(it => [it.from, it.to].list()),
     cuts: dieline.cuts,
     creases: dieline.creases.map(it => [it.from, it.to].list()),
     glue: dieline.glue.filter(it => not it.is_on_reverse).map(it => it.area.corners()),

@@ -31,6 +31,7 @@ fn section(name: Str, contents: Tags) -> Tags {
 fn entities(dieline: Dieline) -> Tags {
   var tags: Tags = []
   for crease in dieline.creases { tags += polyline(:crease, [crease.from, crease.to]) }
+  for slit in dieline.slits { tags += polyline(:cut, [slit.from, slit.to]) }
   for cut in dieline.cuts { tags += polyline(:cut, cut, is_closed: true) }
   for glue in dieline.glue {
     layer: Layer = if glue.is_on_reverse { :reverse_glue } else { :glue }

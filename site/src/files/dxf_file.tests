@@ -1,5 +1,6 @@
 import ../carton/carton { Carton }
 import ../carton/design { Design }
+import ../carton/perforation { SlitLimit }
 import ./drawings { Drawing, Words, drawing_of, facing, read_mm, with_window }
 
 // The values that one code has, in every entity of one kind on one layer.
@@ -51,6 +52,8 @@ fn read_drawing(file: Str) -> Drawing {
       "POLYLINE" => (points, layer, is_closed) = ([], it[8], it[70] == "1")
       "VERTEX" if it[8] == layer => points.push(read_point(it, 10))
       "SEQEND" => match (layer, is_closed) {
+        // A slit has to come before every closed cut.
+        ("CUT", false) if seen.cuts.is_empty() => seen.slits.push(points)
         ("CUT", true) => seen.cuts.push(points)
         ("CREASE", false) => seen.creases.push(points)
         ("GLUE", true) => seen.glue.push(points)
@@ -75,6 +78,16 @@ fn read_drawing(file: Str) -> Drawing {
 test "the file has all of the pattern, and nothing else" (design: Design) {
   dieline = with_window(design)
   expect read_drawing(write(dieline)) == drawing_of(dieline)
+}
+
+test "a perforated file has its slits before the other cuts, in red, and no creases" (
+  design: Design,
+  longest: SlitLimit,
+) {
+  dieline = with_window(design).perforated(longest)
+  file = write(dieline)
+  expect read_drawing(file) == drawing_of(dieline) and not file.contains("CREASE")
+  expect values(file, "POLYLINE", "CUT", "62").all(color => color == "1")
 }
 
 test "the header says that the units are millimeters" {

@@ -9,6 +9,7 @@ pub fn write(dieline: Dieline, wording: [Line] = []) -> Text {
   frame = dieline.sheet.grown(5 * mm)
   (width, height) = ("{svg.number(frame.width())}mm", "{svg.number(frame.height())}mm")
   creases = dieline.creases.map(crease => path(svg.segment(crease)))
+  slits = dieline.slits.map(slit => path(svg.segment(slit)))
   cuts = dieline.cuts.map(cut => path(svg.ring(cut)))
   file: Html = """
     <svg xmlns="http://www.w3.org/2000/svg" width="{width}" height="{height}" viewBox="{svg.view_box(frame)}">
@@ -17,7 +18,7 @@ pub fn write(dieline: Dieline, wording: [Line] = []) -> Text {
     <g id="upright" fill="#595959" font-family="sans-serif" text-anchor="middle">{dieline.labels.map(label)}</g>
     <g id="wording" fill="#000000" font-family="Helvetica, Arial, sans-serif" style="font-kerning: none; font-variant-ligatures: none">{wording.map(printed)}</g>
     <g id="creases" fill="none" stroke="#0000ff" stroke-width="0.2" stroke-dasharray="2 1">{creases}</g>
-    <g id="cuts" fill="none" stroke="#ff0000" stroke-width="0.2">{cuts}</g>
+    <g id="cuts" fill="none" stroke="#ff0000" stroke-width="0.2">{slits}{cuts}</g>
     </svg>
     """
   file.text()

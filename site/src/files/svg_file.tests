@@ -1,6 +1,7 @@
 import ../carton/carton { Carton }
 import ../carton/design { Design, Wording }
 import ../carton/geometry { Point, Rect }
+import ../carton/perforation { SlitLimit }
 import ../wording/lettering { Lettering }
 import ../wording/samples { french, soap_with, worded }
 import ./drawings { Drawing, Words, drawing_of, facing, read_mm, with_window }
@@ -64,6 +65,27 @@ test "the file has all of the pattern, and nothing else" (design: Design) {
     arrows: read_paths(file, "upright", are_closed: false),
     names: file.split_text("<text").list()[1..].map(read_words),
   }
+}
+
+test "a perforated file has a path for each slit, before the other cuts, and no other change" (
+  design: Design,
+  longest: SlitLimit,
+) {
+  creased = with_window(design)
+  dieline = creased.perforated(longest)
+  (file, plain) = (write(dieline), write(creased))
+  (start, some(closed_cuts)) = group(plain, "cuts").cut('>') else panic("the group has no tag")
+  slits = group(file, "cuts").strip_prefix("{start}>")?.strip_suffix(closed_cuts)
+    else panic("the cuts have changed")
+  expect read_paths("{start}>{slits}", "cuts", are_closed: false) == drawing_of(dieline).slits
+  expect attributes(group(file, "creases"), "d").is_empty()
+
+  var restored = file
+  for id in ["creases", "cuts"] {
+    restored = restored.replace(group(file, id), group(plain, id))
+  }
+
+  expect restored == plain
 }
 
 test "every cut is in view, at full size" (design: Design) {
