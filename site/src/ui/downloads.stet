@@ -2,26 +2,37 @@ import browser
 import icons { Icon }
 import widgets/dialog
 import ../carton/dieline { Dieline }
+import ../carton/geometry { mm }
+import ../carton/perforation { SlitLimit, least_slit_limit, most_slit_limit }
 import ../editor
 import ../files/dxf_file
 import ../files/pdf_file
 import ../files/svg_file
 import ../files/tiling { Paper, Tiling }
 import ../wording/labels
-import ./fields { Switch, Tiles }
+import ./fields { LengthField, Switch, Tiles }
 import ./notices { Notices }
 
 var is_open = false
 var paper = Paper.a4
 var has_guides = true
+var is_perforated = false
+var longest_slit: SlitLimit = 6 * mm
 
 live marked = Dieline(editor.carton)
 live dieline = if @has_guides { @marked } else { Dieline { ..@marked, glue: [], labels: [] } }
 
+// Only the SVG and the DXF go to a machine. The PDFs always keep their creases.
+fn for_machine(lines: Dieline) -> Dieline {
+  if @is_perforated { lines.perforated(@longest_slit) } else { lines }
+}
+
+fn dxf_drawing() -> Text { dxf_file.write(for_machine(@dieline)) }
+
 fn svg_drawing() -> Text {
-  if not @has_guides { return svg_file.write(@dieline) }
+  if not @has_guides { return svg_file.write(for_machine(@dieline)) }
   svg_file.write(
-    labels.make_way(editor.carton, editor.lettering),
+    for_machine(labels.make_way(editor.carton, editor.lettering)),
     wording: editor.lettering.lines(),
   )
 }
@@ -118,19 +129,40 @@ view OnCard() {
 }
 
 view ToCut() {
-  <section>
+  <section id="to-cut">
     <h3>"Add artwork, or cut by machine"</h3>
+    <Switch
+      label="Perforate the creases"
+      is_on={@is_perforated}
+      on.switch={@is_perforated = value}
+    />
+    if @is_perforated {
+      <div class="fields">
+        <LengthField
+          label="Longest slit"
+          length={@longest_slit}
+          least={least_slit_limit}
+          most={most_slit_limit}
+          on.set={@longest_slit = value}
+        />
+      </div>
+      <p id="slit-count" role="status">
+        "There are {for_machine(@dieline).slits.size} slits. Cut all of the red lines."
+      </p>
+    }
     <p>
-      "Cuts and creases are on separate layers, in millimeters. "
-      "The SVG has your wording as another. "
-      "Set your machine to score the creases, or it will cut the carton apart. "
+      if @is_perforated {
+        "Slits and cuts are on one layer, in millimeters. The SVG has your wording as another. "
+      } else {
+        "Cuts and creases are on separate layers, in millimeters. "
+        "The SVG has your wording as another. "
+        "Set your machine to score the creases, or it will cut the carton apart. "
+      }
       "Try one carton before you cut many."
     </p>
     <div class="fields">
       <button on.click={download(svg_drawing(), "svg", "image/svg+xml")}>"Download SVG"</button>
-      <button on.click={download(dxf_file.write(@dieline), "dxf", "image/vnd.dxf")}>
-        "Download DXF"
-      </button>
+      <button on.click={download(dxf_drawing(), "dxf", "image/vnd.dxf")}>"Download DXF"</button>
     </div>
   </section>
 }

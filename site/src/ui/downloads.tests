@@ -1,4 +1,6 @@
-import test_tabs { css }
+import codec
+import sha256
+import test_tabs { BrowserTab, css, role }
 import ../carton/carton { Carton }
 import ../carton/design { Design, WindowPlan }
 import ../examples
@@ -143,7 +145,9 @@ test "whatever is pressed in the dialog keeps the focus there, until it's closed
   tab.press_in("Get the pattern", "enter")
   expect tab.is_focused("Close")
   buttons = ["Make it fit", "Download PDF", "Print on the card", "Download SVG", "Download DXF"]
-  controls = buttons.map(text => css("dialog button", text: text)) + [css("dialog [role=switch]")]
+  switches = ["Perforate the creases", "Mark the glue areas and upright arrows"]
+  controls = buttons.map(text => css("dialog button", text: text))
+    + switches.map(label => role(:switch, label))
   for control in controls {
     tab.press_in(control, "space")
     expect tab.count(css("dialog :focus")) == 1 and not tab.is_visible("Make it fit")
@@ -180,4 +184,112 @@ test "a pattern of several pages has no card, and the dialog names the papers th
   expect tab.downloads()[0].text().contains("/Count 2 ")
   tab.click("A3")
   expect tab.texts(css("#card button")) == ["Print on the card"]
+}
+
+fn open_perforated(design: Design = examples.soap) -> BrowserTab {
+  tab = open_design(design)
+  tab.click("Get the pattern")
+  tab.click("Perforate the creases")
+  tab
+}
+
+// The dialog gives this count, and the SVG and the DXF both have those slits and no creases.
+fn check_slits(tab: BrowserTab, design: Design, longest: SlitLimit, count: Int) {
+  expect tab.texts(css("#slit-count")) == ["There are {count} slits. Cut all of the red lines."]
+  carton = Carton(design)
+  (lines, lettering) = (Dieline(carton).perforated(longest), Lettering(carton))
+  expect lines.slits.size == count and lines.creases.is_empty()
+
+  for kind in ["SVG", "DXF"] { tab.click("Download {kind}") }
+  files = tab.downloads().map(it => it.text())
+  expect files[files.size - 2..]
+    == if tab.is_checked("Mark the glue areas and upright arrows") {
+      labeled = labels.make_way(carton, lettering).perforated(longest)
+      [svg_file.write(labeled, wording: lettering.lines()), dxf_file.write(lines)]
+    } else {
+      bare = Dieline { ..lines, glue: [], labels: [] }
+      [svg_file.write(bare), dxf_file.write(bare)]
+    }
+}
+
+test "the dialog counts the slits that both files have, whatever the longest slit" {
+  tab = open_perforated()
+  expect tab.value("Longest slit") == "6" and not tab.has_text(css("dialog"), "score")
+  check_slits(tab, examples.soap, 6000, 104)
+  for (longest, count) in [(10, 68), (25, 36), (2, 199)] {
+    enter(tab, "Longest slit", "{longest}")
+    check_slits(tab, examples.soap, longest * mm, count)
+  }
+}
+
+test "the slits follow the design, and the marks' switch doesn't affect them" {
+  tab = open_perforated()
+  for control in ["Close", "Hanging tab", "Get the pattern"] { tab.click(control) }
+  hanging = Design { ..examples.soap, has_hang_tab: true }
+  check_slits(tab, hanging, 6000, 113)
+  tab.click("Mark the glue areas and upright arrows")
+  check_slits(tab, hanging, 6000, 113)
+}
+
+test "the longest slit outlasts the design, and is in the chosen unit, though the files aren't" {
+  tab = open_perforated()
+  for control in ["Close", "Sleeve", "in", "Get the pattern"] { tab.click(control) }
+  expect tab.is_checked("Perforate the creases") and tab.value("Longest slit") == "0.236"
+  enter(tab, "Longest slit", "1/4")
+  check_slits(tab, examples.all[4].1, 6350, 28)
+}
+
+test "a longest slit that's outside the limits, or can't be read, is refused" {
+  tab = open_perforated()
+  limits = "won’t do. Longest slit has to be from 2 to 25 mm, so it’s still 6 mm."
+  for (typed, message) in [
+    ("1.9", limits),
+    ("26", limits),
+    ("long", "can’t be read as a length, so Longest slit is still 6 mm. Try one like “6 mm”."),
+  ] {
+    enter(tab, "Longest slit", typed)
+    expect tab.texts(css("dialog [role=alert]")) == ["“{typed}” {message}"]
+    check_slits(tab, examples.soap, 6000, 104)
+  }
+}
+
+// The soap carton's files, as SHA-256 sums, from the last version that couldn't perforate.
+const creased_files = [
+  ("Download PDF", "9d8aa0be23d285b238296496235278fe96f8c0d9e6ee634ddec96ab9352a936c"),
+  ("Print on the card", "811e7a26f2be014561329cd2f57b37a48f0d8deb3891b9c57f0d1ae3a4ba8c9a"),
+  ("Download SVG", "dfc6c179f3643a7b6f8031eb13b007d303f839e6e2ecf34f8684b2de3078b0eb"),
+  ("Download DXF", "bea6ea0e64f00218f3794b923da975cd4bed4a403213b9f80f107b11fc33aabe"),
+]
+
+test "perforating changes neither PDF, and with its switch off every file is as it was" {
+  tab = open_perforated()
+  for (button, _) in creased_files[..2] { tab.click(button) }
+  expect tab.count(css("#pattern .crease")) == 12 and tab.is_visible("Longest slit")
+
+  tab.click("Perforate the creases")
+  expect not tab.is_visible("Longest slit") and not tab.has_text(css("dialog"), "slits")
+  expect tab.has_text(css("dialog"), "Set your machine to score the creases")
+  for (button, _) in creased_files { tab.click(button) }
+  sums = creased_files.map(it => Text(it.1))
+  expect tab.downloads().map(it => codec.hex(sha256.sha256(it.text()))) == sums[..2] + sums
+}
+
+test "the switch and the length stay while the page is open, and aren't saved, linked or undone" {
+  tab = open_page()
+  tab.click("Copy a link")
+  (link, saved) = (tab.copied(), tab.stored(:local, "design"))
+  for control in ["Get the pattern", "Perforate the creases"] { tab.click(control) }
+  enter(tab, "Longest slit", "10")
+  for control in ["Close", "Copy a link"] { tab.click(control) }
+  expect tab.is_disabled("Undo") and tab.copied() == link and tab.stored(:local, "design") == saved
+
+  for control in ["Hanging tab", "Undo", "Get the pattern"] { tab.click(control) }
+  for _ in 0..2 { tab.click("Perforate the creases") }
+  expect tab.value("Longest slit") == "10"
+
+  tab.reload()
+  tab.click("Get the pattern")
+  expect not tab.is_checked("Perforate the creases")
+  tab.click("Perforate the creases")
+  expect tab.value("Longest slit") == "6"
 }
