@@ -129,7 +129,7 @@ view OnCard() {
 }
 
 view ToCut() {
-  <section id="to-cut">
+  <section>
     <h3>"Add artwork, or cut by machine"</h3>
     <Switch
       label="Perforate the creases"
@@ -143,6 +143,7 @@ view ToCut() {
           length={@longest_slit}
           least={least_slit_limit}
           most={most_slit_limit}
+          forgets_on_typing={true}
           on.set={@longest_slit = value}
         />
       </div>

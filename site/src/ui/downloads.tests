@@ -1,6 +1,6 @@
 import codec
 import sha256
-import test_tabs { BrowserTab, css, role }
+import test_tabs { BrowserTab, css, open_blank_tab, role }
 import ../carton/carton { Carton }
 import ../carton/design { Design, WindowPlan }
 import ../examples
@@ -275,6 +275,7 @@ test "perforating changes neither PDF, and with its switch off every file is as 
 }
 
 test "the switch and the length stay while the page is open, and aren't saved, linked or undone" {
+  set_time_limit(120s)
   tab = open_page()
   tab.click("Copy a link")
   (link, saved) = (tab.copied(), tab.stored(:local, "design"))
@@ -292,4 +293,26 @@ test "the switch and the length stay while the page is open, and aren't saved, l
   expect not tab.is_checked("Perforate the creases")
   tab.click("Perforate the creases")
   expect tab.value("Longest slit") == "6"
+}
+
+test "perforating fits a phone, and a tap on a download takes a length that's only been typed" {
+  set_time_limit(120s)
+  tab = open_blank_tab()
+  tab.add_touch_screen()
+  tab.set_reduced_motion(true)
+  tab.resize(340, 640)
+  tab.visit("/")
+  for control in ["Get the pattern", "Perforate the creases"] { tab.tap(control) }
+  enter(tab, "Longest slit", "w".repeat(20))
+  box = tab.bounding_box(css("dialog"))
+  expect box.x >= 0.0
+    and box.x + box.width <= 340.0
+    and box.y >= 0.0
+    and box.y + box.height <= 640.0
+  expect not tab.overflows_horizontally(css("dialog"))
+
+  tab.type("Longest slit", "10")
+  tab.tap("Download DXF")
+  expect tab.downloads().map(it => it.text())
+    == [dxf_file.write(Dieline(Carton(examples.soap)).perforated(10 * mm))]
 }

@@ -13,6 +13,8 @@ pub view LengthField(
   most: Microns,
   step: Microns = mm,
   takes_points: Bool = false,
+  // Otherwise a message goes when the field is left, and moves the button that's being pressed.
+  forgets_on_typing: Bool = false,
   on.set: Microns,
 ) {
   var mistake: Text? = none
@@ -39,7 +41,8 @@ pub view LengthField(
 
   <label class="length">
     {label}
-    <span class="input">
+    // On the field itself, this handler would put its value back at every key.
+    <span class="input" on.input={if forgets_on_typing { @mistake = none }}>
       <input
         aria-label={label}
         aria-invalid={@mistake is not none}
