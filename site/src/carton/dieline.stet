@@ -8,8 +8,10 @@ import ./names
 import ./outlines
 import ./parts { flap_at }
 import ./pattern { Panel }
-import ./perforation { SlitLimit }
+import ./perforation { SlitLimit, apart, is_slit_on, line_of }
 import ./windows
+
+part proofs/dieline
 
 // A panel's name, under an arrow that shows which way is up. `size` is the height of its font.
 pub data Label { text: Text, center: Point, size: Microns, upright: Direction }
@@ -39,6 +41,10 @@ pub fn Dieline.new(carton: Carton) -> Dieline {
     result.glue.has(glue) == any panel in made { panel.glue == glue }
   }
 
+  // It's ready to be perforated, however small the carton.
+  claim result.slits.is_empty() and result.creases.all(perforation.can_take_slits)
+  claim are_distinct(result.creases)
+
   // The last cut goes round the pattern, and the others are just the carton's holes.
   claim result.cuts.last() == cuts.contour(carton.pattern)
   claim every ring: List<Point> {
@@ -50,6 +56,12 @@ pub fn Dieline.new(carton: Carton) -> Dieline {
   claim every i in 0..made.size { result.labels[i].upright == markings.upright(made[i].part) }
 
   panels = carton.pattern.panels
+  prove every panel in panels {
+    if panel.crease is some(crease) { perforation.can_take_slits(crease.line.diagonal()) }
+  } by {
+    layout.creases_are_long(carton.design, panel.part)
+  }
+
   Dieline {
     sheet: carton.pattern.sheet(),
     cuts: carton.holes() + [cuts.contour(carton.pattern)],
@@ -64,11 +76,47 @@ spec fn is_crease_of(panel: Panel, line: Segment) -> Bool {
     == Rect { left: line.from.x, bottom: line.from.y, right: line.to.x, top: line.to.y }
 }
 
+spec fn share_a_line(a: Segment, b: Segment) -> Bool {
+  line_of(a).intersection(line_of(b)).is_line()
+}
+
+spec fn are_distinct(creases: [Segment]) -> Bool {
+  every a in creases {
+    every b in creases { a == b or not share_a_line(a, b) }
+  }
+}
+
+// Whether a crease keeps 2 mm of board that no slit runs along.
+spec fn is_still_joined(crease: Segment, slits: [Segment]) -> Bool {
+  any kept: Segment {
+    line_of(crease).contains(line_of(kept))
+      and apart(kept.from, kept.to) == 2 * mm
+      and every slit in slits { not share_a_line(slit, kept) }
+  }
+}
+
 // The same lines, for a machine that can cut but can't score.
 pub fn Dieline.perforated(self, longest: SlitLimit) -> Dieline {
   require @slits.is_empty() and @creases.all(perforation.can_take_slits)
+  claim result.slits == @creases.flat_map(crease => perforation.row(crease, longest))
+  claim every slit in result.slits {
+    any crease in @creases { is_slit_on(crease, slit, longest) }
+  }
+
+  claim identical(result, Dieline { ..self, slits: result.slits, creases: [] })
+
+  // No panel is cut off.
+  claim if are_distinct(@creases) {
+    every crease in @creases { is_still_joined(crease, result.slits) }
+  }
 
   slits = @creases.flat_map(crease => perforation.row(crease, longest))
+  prove every crease in @creases {
+    if are_distinct(@creases) { is_still_joined(crease, slits) }
+  } by {
+    if are_distinct(@creases) { first_bridge_is_kept(@creases, longest, crease) }
+  }
+
   Dieline { ..self, slits, creases: [] }
 }
 

@@ -248,6 +248,15 @@ pub proof fn flaps_have_room(design: Design, side: Wall, other: Wall) {
   }
 }
 
+// Even the smallest carton's creases are long enough to perforate.
+pub proof fn creases_are_long(design: Design, part: Part) {
+  require has_part(design, part)
+  claim if parent_of(design, part) is some(parent) {
+    line = shared_edge(design, part, parent)
+    line.is_in_reach() and line.is_line() and line.width() + line.height() >= 7 * mm
+  }
+}
+
 pub proof fn parts_keep_apart(design: Design, part: Part, other: Part) {
   require has_part(design, part) and has_part(design, other)
   claim part == other or not bounds(design, part).overlaps(bounds(design, other))
