@@ -42,3 +42,33 @@ These look deliberate, or README.md names them, but each could cost someone a sh
 - **Should a pasted heading be cut short without a word?** "Lavender & Oatmeal Goat Milk Soap" becomes "Lavender & Oatmeal Goat Milk S", since the field stops at 30.
 - **Should an accent that's pasted as its own character be joined to its letter?** "Crème Soap", with "e" and U+0300, looks printable, but leaves the whole front blank. The notice only shows the bare accent and its number.
 - **Is one 2 mm bridge enough to hold a flap?** Earrings, with a Longest slit of 25, hangs each dust flap on one, between two 9 mm slits. Nobody has cut one.
+
+## 2027-01-08, of 91b22a9
+
+A second look at the same code, where the review above didn't look. Its three bugs are still open.
+
+### What was tried
+
+The built page, in Chromium, with mouse, key and touch events. The files were really downloaded.
+
+- **The tiled PDF.** 63 designs on all four papers, which came to 768 pages, with all 30 mixes of top, bottom and tab, and the largest carton. A separate script laid the pages out by their rows and columns. They joined to within 0.01 mm, kept off the margins and the footer, had the SVG's whole length of cuts and creases, and were as many as the dialog said.
+- **The fit.** In the same designs, the SVG's creases leave room for the product, its gap and the board. Six cartons, from tiny to wide and flat, were looked at part-folded and closed, from in front, behind and below. One card was viewed, and its two pages line up.
+- **Keeping a design.** Short and long links with `%`, `+`, `&` and `#` in the wording, the same link twice, damaged links, the Back button, a design saved before there was wording, blocked storage, 130 undos, and Ctrl+Z in a field and in the dialog.
+- **The controls.** Arrow keys, typing while the carton folds, dragging while zoomed and to another wall, emoji and invisible characters, five screens from 320 to 1280 px wide, and dark mode. 1,200 random actions brought no panic, and left no field at odds with the saved design.
+
+It found one small bug, and nothing wrong in the files.
+
+### Bugs
+
+**4. An arrow key sticks, if the length that was typed is one step from the saved one.**
+
+- Input: on the Soap example, in millimeters, type 61 as Width. Without pressing Enter, press the Up arrow five times. Then click **Get the pattern**.
+- Right answer: a width of 66. Each press adds 1 mm to what's in the field, and typing 70 and doing the same gives 75.
+- What it did: the field stayed at 61 through all five presses, while the figures were for 62. The SVG was for 61.
+- It's the same with 63 and Down, a Thickness of 0.45 and Up, and a Shift up of -11 and Down.
+
+### For the owner to decide
+
+- **Should wording that's still being typed survive a reload?** Add " Almond." to the front's saved small print, and reload without leaving the field. The addition is gone, with no warning. README.md says that small print only counts when you leave its field, but it may be 600 characters of work.
+- **Should dragging the window straight up keep a typed Shift right?** In inches, 1/4 becomes 0.236, and 1/16 becomes 0. A drag snaps both ways to whole millimeters and to the center, whatever the unit.
+- **Should a small window on a large carton be easier to move?** With a product of 300 × 100 × 88 mm and a window of 10 × 10, the corner's grip covers the window's middle. Dragging up from there made it 5 mm high, and didn't move it.
