@@ -2,18 +2,9 @@ import test_tabs { BrowserTab, css }
 import ../carton/design { Design, Wording }
 import ../examples
 import ../wording/samples { french, ingredients, soap_with, weight }
-import ./steps { alerts, enter, enter_small_print, open_design, open_page, pick_face }
+import ./steps { alerts, enter, enter_small_print, notices, open_design, open_page, pick_face }
 
 with test_tabs
-
-// The notices by the pattern, which the dialog has to repeat.
-fn notices(tab: BrowserTab) -> List<Text> {
-  shown = tab.texts(css("#shelf p"))
-  tab.click("Get the pattern")
-  expect tab.texts(css("dialog .trouble p")) == shown
-  tab.click("Close")
-  shown
-}
 
 fn printed(tab: BrowserTab) -> List<Text> { tab.texts(css("#pattern .lettering")) }
 

@@ -36,6 +36,16 @@ pub fn open_page(address: Str = "/") -> BrowserTab {
   tab
 }
 
+// The preview doesn't play here, which makes a long test much quicker.
+pub fn open_still(width: Int = 1440, has_touch: Bool = false, browser: Str = "tab") -> BrowserTab {
+  tab = open_blank_tab(browser: browser)
+  if has_touch { tab.add_touch_screen() }
+  tab.set_reduced_motion(true)
+  tab.resize(width, 900)
+  tab.visit("/")
+  tab
+}
+
 pub fn link_to(design: Design) -> Text {
   "/?{url.build_query([url.Param { name: "design", value: json.encode(design) }])}"
 }
@@ -53,6 +63,21 @@ pub fn pick_face(tab: BrowserTab, face: Str) { tab.click(role(:tab, face)) }
 pub fn enter_small_print(tab: BrowserTab, text: Str) {
   tab.type("Small print", text)
   tab.press("tab")
+}
+
+// The notices by the pattern, which the dialog has to repeat.
+pub fn notices(tab: BrowserTab) -> List<Text> {
+  shown = tab.texts(css("#shelf p"))
+  tab.click("Get the pattern")
+  expect tab.texts(css("dialog .trouble p")) == shown
+  tab.click("Close")
+  shown
+}
+
+// The file that one of the dialog's buttons gives.
+pub fn download(tab: BrowserTab, button: Str) -> Text {
+  for control in ["Get the pattern", button, "Close"] { tab.click(control) }
+  (tab.downloads().last() else panic("nothing was downloaded")).text()
 }
 
 // The room inside, the closed carton and the board that's needed.

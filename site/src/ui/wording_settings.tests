@@ -1,6 +1,8 @@
 import test_tabs { BrowserTab, css, open_blank_tab, open_tab, role }
 import ../wording/samples { list, weight }
-import ./steps { alerts, enter, enter_small_print, open_page, pick_face }
+import ./steps {
+  alerts, download, enter, enter_small_print, notices, open_page, open_still, pick_face,
+}
 
 with test_tabs
 
@@ -64,6 +66,64 @@ test "small print that's too long isn't cut short, and stays in its field" {
   expect tab.value("Small print").ends_with("x") and tab.is_disabled("Undo")
   enter_small_print(tab, "é ".repeat(300))
   expect tab.count(css("#wording [role=alert]")) == 0 and tab.is_enabled("Undo")
+}
+
+fn paste_small_print(tab: BrowserTab, text: Str) {
+  tab.press_in("Small print", "ctrl+a")
+  tab.paste("Small print", text)
+}
+
+fn refusals(tab: BrowserTab) -> List<Text> { tab.texts(css("#wording [role=alert]")) }
+
+fn refusal(count: Int) -> Text {
+  "Small print can have up to 600 characters. This has {count}, so it won’t be used until it’s shorter."
+}
+
+fn not_used(face: Str) -> Text {
+  "The {face}’s new small print is too long and isn’t being used."
+}
+
+test "an addition that's too long outlasts a visit to another face, and is printed once it fits" {
+  set_time_limit(120s)
+  (tab, warning) = (open_still(), "Contains almond oil.")
+  pick_face(tab, "Back")
+  paste_small_print(tab, "Almond ".repeat(84))
+  tab.press("tab")
+  paste_small_print(tab, "Almond ".repeat(84) + warning)
+  pick_face(tab, "Front")
+  expect notices(tab) == [not_used("back")]
+  file = download(tab, "Download SVG")
+  expect file.split_text("Almond").list().size - 1 == 84 and not file.contains("Contains")
+
+  pick_face(tab, "Back")
+  expect tab.value("Small print") == "Almond ".repeat(84) + warning
+  expect refusals(tab) == [refusal(608)]
+  paste_small_print(tab, "Almond ".repeat(82) + warning)
+  tab.press("tab")
+  expect refusals(tab).is_empty() and notices(tab).is_empty()
+  expect tab.texts(css("#pattern .lettering")).join(" ").contains(warning)
+}
+
+test "each face keeps its own small print that's too long, until a reload" {
+  set_time_limit(120s)
+  (tab, long) = (open_still(), "Olive oil ".repeat(62))
+  for next in ["Left", "Top"] {
+    paste_small_print(tab, long)
+    pick_face(tab, next)
+  }
+
+  expect notices(tab) == [not_used("front"), not_used("left side")]
+  expect tab.value("Small print") == "" and tab.is_disabled("Undo")
+  for wanted in [long, ""] {
+    for face in ["Front", "Left"] {
+      pick_face(tab, face)
+      expect tab.value("Small print") == wanted
+    }
+
+    tab.reload()
+  }
+
+  expect notices(tab).is_empty()
 }
 
 test "wording is asked about, undone, saved and linked with the design" {
