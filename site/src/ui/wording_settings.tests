@@ -1,4 +1,8 @@
+import json
+import random
 import test_tabs { BrowserTab, css, open_blank_tab, open_tab, role }
+import ../carton/design { Design }
+import ../examples
 import ../wording/samples { list, weight }
 import ./steps {
   alerts, download, enter, enter_small_print, notices, open_page, open_still, pick_face,
@@ -124,6 +128,72 @@ test "each face keeps its own small print that's too long, until a reload" {
   }
 
   expect notices(tab).is_empty()
+}
+
+fn saved_design(tab: BrowserTab) -> Design {
+  json.decode<Design>(tab.stored(:local, "design") else return examples.soap)
+}
+
+type Deed = overfill | shorten | restore | retitle | undo_and_redo | change_in_another_tab
+
+// This draws one long walk, since each run of a page test has to start a browser.
+test "refused small print is kept and told of, until it's shortened or its saved one changes" {
+  set_time_limit(240s)
+  tab = open_still()
+  var rng = random.new(1), refused = Map<Face, Text>(), shown = Face.front
+  var deeds = Deed.all.flat_map(deed => [deed, deed, :overfill])
+  rng.shuffle(edit deeds)
+  for step, deed in deeds {
+    var before = saved_design(tab), seen = List<Design>()
+    match deed {
+      :overfill | :shorten | :restore => {
+        typed = match deed {
+          :overfill => "é".repeat(601 + step)
+          :shorten => "Batch {step}"
+          else => before.wording(shown).small_print
+        }
+
+        tab.press_in("Small print", "ctrl+a")
+        tab.press("backspace")
+        tab.paste("Small print", typed)
+        if deed == :overfill { refused[shown] = typed } else { _ = refused.swap_remove(shown) }
+      }
+      :retitle => tab.type("Heading", "No. {step}")
+      :undo_and_redo => for keys in ["ctrl+z", "ctrl+shift+z"] {
+        tab.press_in("Copy a link", keys)
+        seen.push(saved_design(tab))
+      }
+      :change_in_another_tab => {
+        var changed = copy before
+        changed.set_wording(Face.all[rng.below(3)], Wording { small_print: "Other {step}" })
+        tab.store(:local, "design", json.encode(changed))
+      }
+    }
+
+    shown = Face.all[rng.below(3)]
+    pick_face(tab, faces[Int(shown)])
+    saved = saved_design(tab)
+    refused.retain((face, _) => {
+      (seen + [saved]).all(it => it.wording(face).small_print == before.wording(face).small_print)
+    })
+
+    expect tab.value("Small print") == (refused.get(shown) else saved.wording(shown).small_print)
+    expect refusals(tab)
+      == if refused.get(shown) is some(typed) { [refusal(typed.char_count())] } else { [] }
+    expect notices(tab)
+      == Face.all.filter(it => refused.has(it)).map(it => not_used(it.title.lower_ascii()))
+  }
+}
+
+test "refused small print doesn't come back once a change to the saved one has ended it" {
+  tab = open_still()
+  enter_small_print(tab, weight)
+  paste_small_print(tab, "x".repeat(601))
+  pick_face(tab, "Back")
+  expect notices(tab) == [not_used("front")]
+  for control in ["Undo", "Redo"] { tab.click(control) }
+  pick_face(tab, "Front")
+  expect tab.value("Small print") == weight and notices(tab).is_empty()
 }
 
 test "wording is asked about, undone, saved and linked with the design" {
