@@ -3,6 +3,7 @@ import icons { Icon }
 import ../carton/design { Face }
 import ../editor
 import ../reasons
+import ./wording_settings { has_refused_small_print }
 
 pub view Notices() {
   if editor.carton.window is :refused(why) {
@@ -11,6 +12,10 @@ pub view Notices() {
     </WindowNotice>
   } else if reasons.warning(editor.carton, editor.unit) is some(warning) {
     <WindowNotice>{warning}</WindowNotice>
+  }
+
+  for face in Face.all.filter(it => has_refused_small_print(it)) {
+    <Alert message="The {face.title.lower_ascii()}’s new small print is too long and isn’t being used."/>
   }
 
   // A blank face matters more than a smaller size, so it comes first.
@@ -38,8 +43,12 @@ view WordingNotice(face: Face) {
   message = reasons.about_wording(face, outcome, editor.design) else return
 
   if outcome is :blank(_) {
-    <div class="trouble"><Icon name={icons.triangle_alert}/><p role="alert">{message}</p></div>
+    <Alert message={message}/>
   } else {
     <div class="trouble note"><Icon name={icons.info}/><p role="status">{message}</p></div>
   }
+}
+
+view Alert(message: Str) {
+  <div class="trouble"><Icon name={icons.triangle_alert}/><p role="alert">{message}</p></div>
 }

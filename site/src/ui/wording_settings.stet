@@ -6,6 +6,21 @@ import ../editor
 import ../reasons
 import ./fields { SizeField }
 
+// Small print that's too long, and the saved small print that it was meant to replace.
+data Refused { typed: Text, kept: Text }
+
+// These stay in their faces' fields, to be shortened. They're no part of the design.
+var refused_entries = Map<Face, Refused>()
+
+task forget_refused {
+  restart on editor.design.wordings
+
+  design = editor.design
+  @refused_entries.retain((face, entry) => entry.kept == design.wording(face).small_print)
+}
+
+pub fn has_refused_small_print(face: Face) -> Bool { @refused_entries.has(face) }
+
 fn reword(face: Face, make_change: fn(edit Wording)) {
   editor.change(design => {
     var wording = design.wording(face)
@@ -68,22 +83,14 @@ pub view HeadingField(face: Face, ...input) {
 // This has no maxlength, which would cut the end off a pasted list without a word.
 view SmallPrintField(face: Face) {
   live kept = editor.design.wording(face).small_print
-
-  // An entry that's too long stays in the field, to be shortened.
-  var too_long: Text? = none
-
-  task forget_mistake {
-    restart on @kept
-
-    @too_long = none
-  }
+  live too_long: Text? = @refused_entries.get(face)?.typed
 
   fn enter(typed: Str) {
-    @too_long = none
+    _ = @refused_entries.swap_remove(face)
     if SmallPrint.of(without_tabs(typed)) is some(entered) {
       reword(face, it => it.small_print = copy entered)
     } else {
-      @too_long = typed
+      @refused_entries[face] = Refused { typed, kept: @kept }
     }
   }
 
