@@ -3,6 +3,7 @@ import widgets/toasts { ToastList }
 import widgets/tooltips { Tooltips }
 import ./editor
 import ./ui/flat_pattern { FlatPattern }
+import ./ui/leaving { LeavingFields }
 import ./ui/masthead { Masthead }
 import ./ui/preview { Preview }
 import ./ui/settings { Settings }
@@ -35,6 +36,7 @@ view Page() {
       <Preview/>
     </main>
     <ReplaceQuestion/>
+    <LeavingFields/>
     <Tooltips/>
     <ToastList/>
   </div>

@@ -13,7 +13,7 @@ pub view LengthField(
   most: Microns,
   step: Microns = mm,
   takes_points: Bool = false,
-  // Otherwise a message goes when the field is left, and moves the button that's being pressed.
+  // Otherwise a message stays until the next entry is finished.
   forgets_on_typing: Bool = false,
   on.set: Microns,
 ) {
