@@ -138,6 +138,24 @@ test "a whole drag is one step to undo" {
   expect shift(tab) == ("0", "-12") and tab.is_disabled("Undo")
 }
 
+test "a drag straight after a length is typed does both, as two steps to undo" {
+  tab = open_page()
+  tab.type("Window width", "30")
+  pull(tab, grab(tab, "#window"), 0.0, 20.0)
+  tab.pointer_up()
+  expect tab.value("Window width") == "30" and shift(tab) == ("0", "8")
+  tab.click("Undo")
+  expect tab.value("Window width") == "30" and shift(tab) == ("0", "-12")
+  tab.click("Undo")
+  expect tab.value("Window width") == "36" and tab.is_disabled("Undo")
+
+  tab.type("Thickness", "0.6")
+  pull(tab, grab(tab, "#corner"), 4.0, 5.0)
+  tab.pointer_up()
+  expect ["Thickness", "Window width", "Window height"].map(it => tab.value(it))
+    == ["0.6", "44", "30"]
+}
+
 test "the pattern holds still, and in view, while a drag brings a notice or ends one" {
   tab = open_page()
   for (right, count) in [(-25.0, 1), (25.0, 0)] {
