@@ -142,3 +142,44 @@ test "a press that slides off its button finishes the entry, and does no more" {
   tab.pointer_up()
   expect figures(tab)[0] == "72 × 32 × 90 mm" and tab.is_checked("Tuck lid")
 }
+
+// This goes up and to the right from the middle of the target, wherever that then moves to.
+fn drag(tab: BrowserTab, target: Str, has_touch: Bool) {
+  (main, box) = (tab.bounding_box(css("main")), tab.bounding_box(css(target)))
+  (x, y) = (box.x + box.width / 2.0 - main.x, box.y + box.height / 2.0 - main.y)
+  if has_touch {
+    tab.finger_down(css("main"), x, y)
+    tab.finger_move(css("main"), x + 12.0, y - 24.0)
+    tab.finger_up()
+  } else {
+    tab.point_at(css("main"), x, y)
+    tab.pointer_down()
+    tab.point_at(css("main"), x + 12.0, y - 24.0)
+    tab.pointer_up()
+  }
+}
+
+test "whatever is dragged, it's as if the entry had been finished first" {
+  set_time_limit(240s)
+  has_touch = each(false, true)
+  pair = open_pair(1440, has_touch)
+
+  // The first of these makes the pattern so tall that a notice changes its scale.
+  entries = [
+    ("Height", "250"), ("Window width", "90"), ("Width", "5"), ("Width", "120"), ("Shift up", "9"),
+    ("Thickness", "1.5"), ("Size", "9"), ("Product name", "Mydło"), ("Small print", "Almond"),
+  ]
+  for target in ["#window", "#corner", "#stage", "[type=range]"] {
+    for (field, text) in if target is "#window" | "#corner" { entries[..] } else { entries[..1] } {
+      pair.type(field, text)
+      for tab in pair.both() { drag(tab, target, has_touch) }
+      pair.check_alike()
+    }
+
+    // Both browsers have the same steps to undo, back to the first.
+    while pair.careful.is_enabled("Undo") {
+      for tab in pair.both() { tab.click("Undo") }
+      expect pair.hasty.stored(:local, "design") == pair.careful.stored(:local, "design")
+    }
+  }
+}
