@@ -3,10 +3,15 @@ import browser
 
 const text_fields = "textarea, input:not([type])"
 const clickables = "button, label, [type=radio], [type=checkbox]"
+const draggables = "#pattern, #stage, [type=range]"
 
 fn field_in_use() -> HTMLElement? {
   focused = try document.active_element
   if focused.matches(text_fields) { focused.as<HTMLElement>() } else { none }
+}
+
+fn finish_entry() {
+  if field_in_use() is some(field) { field.blur() }
 }
 
 pub view LeavingFields() {
@@ -27,12 +32,18 @@ pub view LeavingFields() {
   fn release() {
     control = @pressed else return
     @pressed = none
-    if field_in_use() is some(field) { field.blur() }
+    finish_entry()
     control.focus(focus_visible: false, prevent_scroll: true)
   }
 
-  // A tap sends these too, once the finger has lifted.
   task listen {
+    // A drag starts from what the entry has made, so this comes before the drag's own handler.
+    window.on_pointerdown(
+      event => if event.target_element?.closest(draggables) is not none { finish_entry() },
+      capture: true,
+    )
+
+    // A tap sends these too, once the finger has lifted.
     window.on_mousedown(event => press(event), capture: true)
     window.on_mouseup(_ => release(), capture: true)
   }
