@@ -5,7 +5,7 @@ import ../carton/design { Design }
 import ../examples
 import ../wording/samples { list, weight }
 import ./steps {
-  alerts, download, enter, enter_small_print, notices, open_page, open_still, pick_face,
+  alerts, download, enter, enter_small_print, link_to, notices, open_page, open_still, pick_face,
 }
 
 with test_tabs
@@ -214,6 +214,38 @@ test "wording is asked about, undone, saved and linked with the design" {
     pick_face(page, "Back")
     expect page.value("Small print") == list
   }
+}
+
+fn lettered_files(tab: BrowserTab) -> List<Text> {
+  expect notices(tab).is_empty()
+  ["Download SVG", "Print on the card"].map(it => download(tab, it))
+}
+
+test "accents that are pasted or linked apart from their letters are printed as if they were typed" {
+  set_time_limit(120s)
+  tab = open_still()
+  var files = List<List<Text>>()
+  for (name, small_print) in [
+    ("Crème Soap", "Ça, brûlée, Jalapeño, Šä"),
+    ("Cre\u{300}me Soap", "C\u{327}a, bru\u{302}le\u{301}e, Jalapen\u{303}o, S\u{30c}a\u{308}"),
+  ] {
+    tab.press_in("Product name", "ctrl+a")
+    tab.paste("Product name", name)
+    pick_face(tab, "Back")
+    paste_small_print(tab, small_print)
+    tab.press("tab")
+    files.push(lettered_files(tab))
+  }
+
+  expect files[1] == files[0] and files[0][0].contains(">Ça, brûlée, Jalapeño, Šä<")
+  friend = open_still(browser: "friend")
+  friend.visit(link_to(saved_design(tab)))
+  expect friend.value("Product name") == "Cre\u{300}me Soap" and lettered_files(friend) == files[0]
+
+  enter(tab, "Product name", "c\u{30c}")
+  expect notices(tab) == [
+    "The front is left blank. “\u{30c}” (U+030C) is outside the Western European characters that can be printed.",
+  ]
 }
 
 test "an untouched soap that was saved before there was wording gives way with no question" {
