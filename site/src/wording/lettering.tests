@@ -1,3 +1,4 @@
+import unicode
 import ../carton/cuts
 import ../carton/design { Design }
 import ../carton/dieline { Dieline }
@@ -96,6 +97,63 @@ test "a blank face has the first reason that applies, and an empty one has none"
   expect outcome(Carton(design), :bottom) == :blank(:character('🧼'))
   design.wordings.bottom = Wording { small_print: " \n", size: 48 }
   expect outcome(Carton(Design { ..design, bottom: :open }), :bottom) == :empty
+}
+
+fn printable_characters() -> List<Char> {
+  var found = List<Char>()
+  for number in 0..0x2200 {
+    character = Char.of(u32(number)) else continue
+    if helvetica.code(character) is not none { found.push(character) }
+  }
+
+  found
+}
+
+fn on_back(text: Str) -> Outcome {
+  outcome(Carton(soap_with(:back, Wording { small_print: text })), :back)
+}
+
+test "wording is set the same, whichever of its accents are apart" (
+  face: Face,
+  picks: List<(u8, Bool)>,
+) {
+  characters = printable_characters()
+  var whole = "", apart = ""
+  for (pick, is_apart) in picks[..min(picks.size, 30)] {
+    character = "{characters[pick % characters.size]}"
+    whole.add(character)
+    apart.add(if is_apart { unicode.nfd(character) } else { character })
+  }
+
+  results = [whole, apart].map(text => {
+    Lettering(Carton(soap_with(face, Wording { heading: text, small_print: text })))
+  })
+
+  expect results[1] == results[0]
+}
+
+test "an accent is printed just when it makes a printable letter with the character before it" {
+  set_time_limit(120s)
+  for letter in printable_characters() {
+    for number in 0x300..=0x36f {
+      accent = Char.of(u32(number)) else panic("that's a character")
+      whole = unicode.nfc("{letter}{accent}")
+      is_printable = whole.chars.all(it => helvetica.code(it) is not none)
+      expect on_back("{letter}{accent}")
+        == if is_printable { on_back(whole) } else { :blank(:character(accent)) }
+    }
+  }
+}
+
+test "an accent that has no letter of its own, or a sign that looks like a letter, is refused" {
+  for (text, refused) in [
+    ("\u{301}e", '\u{301}'), ("e\n\u{301}", '\u{301}'), ("e\u{300}\u{301}", '\u{301}'),
+    ("e\u{323}\u{302}", '\u{323}'), ("e\u{301}ł", 'ł'),
+    // Unicode's normal forms would make Å, K and a semicolon of these.
+    ("1 \u{212b}", '\u{212b}'), ("1 \u{212a}", '\u{212a}'), ("e\u{301}\u{37e}", '\u{37e}'),
+  ] {
+    expect on_back(text) == :blank(:character(refused))
+  }
 }
 
 // This measures from the lines that the files have, and takes nothing from the rooms.
