@@ -3,6 +3,7 @@ import ../carton/carton { Carton }
 import ../carton/design { Face, Wording }
 import ../carton/markings
 import ../carton/parts { Part, all_parts }
+import ./accents
 import ./breaking { has_words, words }
 import ./helvetica
 import ./rooms
@@ -36,7 +37,7 @@ pub fn Lettering.lines_on(self, part: Part) -> List<Line> {
 }
 
 pub fn outcome(carton: Carton, face: Face) -> Outcome {
-  spec asked = carton.design.wording(face)
+  spec asked = accents.joined(carton.design.wording(face))
 
   // A face that has words prints all of them, or none and has a reason.
   claim (result is :empty) != (has_words(asked.heading) or has_words(asked.small_print))
@@ -50,7 +51,7 @@ pub fn outcome(carton: Carton, face: Face) -> Outcome {
       }
   }
 
-  (design, wording) = (carton.design, carton.design.wording(face))
+  (design, wording) = (carton.design, accents.joined(carton.design.wording(face)))
   if not has_words(wording.heading) and not has_words(wording.small_print) { return :empty }
   if face == :bottom and design.bottom == :snap_lock { return :blank(:snap_lock) }
   part = rooms.part_for(design, face) else return :blank(:open_end)
@@ -61,7 +62,7 @@ pub fn outcome(carton: Carton, face: Face) -> Outcome {
 }
 
 spec fn is_first_reason(reason: Reason, carton: Carton, face: Face) -> Bool {
-  (design, asked) = (carton.design, carton.design.wording(face))
+  (design, asked) = (carton.design, accents.joined(carton.design.wording(face)))
   if face == :top and design.top == :open { return reason == :open_end }
   if face == :bottom and design.bottom == :open { return reason == :open_end }
   if face == :bottom and design.bottom == :snap_lock { return reason == :snap_lock }
