@@ -1,0 +1,84 @@
+import test_tabs { BrowserTab, css }
+import ../units { Unit }
+import ./steps { enter, figures, open_still }
+
+with test_tabs
+
+data Field { label: Str, least: Int, most: Int, step: Int }
+
+const fields = [
+  Field { label: "Width", least: 10_000, most: 400_000, step: 1000 },
+  Field { label: "Depth", least: 10_000, most: 400_000, step: 1000 },
+  Field { label: "Height", least: 10_000, most: 400_000, step: 1000 },
+  Field { label: "Thickness", least: 200, most: 2000, step: 50 },
+  Field { label: "Gap on each side", least: 0, most: 5000, step: 250 },
+  Field { label: "Window width", least: 5000, most: 400_000, step: 1000 },
+  Field { label: "Window height", least: 5000, most: 400_000, step: 1000 },
+  Field { label: "Shift right", least: -400_000, most: 400_000, step: 1000 },
+  Field { label: "Shift up", least: -400_000, most: 400_000, step: 1000 },
+  Field { label: "Longest slit", least: 2000, most: 25_000, step: 1000 },
+]
+
+fn length_in(tab: BrowserTab, field: Field, unit: Unit) -> Int {
+  unit.read(tab.value(field.label)) else panic("the field has no length")
+}
+
+test "each press of an arrow key steps from what's in the field, and that's what is kept" {
+  set_time_limit(240s)
+  (tab, unit) = (open_still(), each(Unit.millimeters, Unit.inches))
+  tab.click(unit.symbol)
+  for i, field in fields {
+    if field.label == "Longest slit" {
+      for control in ["Get the pattern", "Perforate the creases"] { tab.click(control) }
+    }
+
+    (key, by) = if i % 2 == 0 { ("up", field.step) } else { ("down", -field.step) }
+    (behind, ahead) = if by > 0 { (field.least, field.most) } else { (field.most, field.least) }
+    saved = length_in(tab, field, unit)
+    enter(tab, field.label, "none")
+
+    // These step onto the saved length, in from outside the limits, and then twice against a limit.
+    for typed in [saved - by, behind - by, ahead + by, ahead - by] {
+      tab.type(field.label, unit.number(typed))
+      for _ in 0..2 {
+        wanted = (length_in(tab, field, unit) + by).clamp(field.least, field.most)
+        tab.press(key)
+        expect tab.value(field.label) == unit.number(wanted) and tab.count(css(".mistake")) == 0
+      }
+    }
+
+    // Leaving the field changes nothing, and a refusal then shows what's really kept.
+    shown = tab.value(field.label)
+    tab.press("tab")
+    enter(tab, field.label, "none")
+    expect tab.value(field.label) == shown
+    enter(tab, field.label, unit.number(saved))
+    expect length_in(tab, field, unit) == saved
+  }
+}
+
+test "an arrow key steps from the saved length only if what's in the field can't be read" {
+  tab = open_still()
+  for (typed, wanted) in [("", "63"), ("wide", "64"), ("9e15", "400")] {
+    tab.type("Width", typed)
+    tab.press("up")
+    expect tab.value("Width") == wanted
+  }
+}
+
+test "an entry counts after an arrow key, even if it's what the field had at first" {
+  tab = open_still()
+  tab.type("Width", "70")
+  tab.press("up")
+  enter(tab, "Width", "62")
+  expect figures(tab)[0] == "64 × 32 × 90 mm"
+}
+
+test "leaving a field after an arrow key adds no step to undo" {
+  tab = open_still()
+  tab.click("in")
+  tab.type("Width", "3")
+  tab.press("up")
+  tab.click("Undo")
+  expect tab.value("Width") == "2.441" and tab.is_disabled("Undo")
+}
