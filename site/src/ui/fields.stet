@@ -1,4 +1,5 @@
 // The controls that the settings are made of.
+import browser
 import ../carton/design { TypeSize, largest_type, smallest_type }
 import ../carton/geometry { Microns, mm }
 import ../editor
@@ -19,6 +20,9 @@ pub view LengthField(
 ) {
   var mistake: Text? = none
 
+  // The field's text came from an arrow key, so it has already counted.
+  var is_stepped = false
+
   task forget_mistake {
     restart on length, editor.unit
 
@@ -34,24 +38,35 @@ pub view LengthField(
     }
   }
 
-  fn nudge(typed: Str, by: Microns) {
-    start = editor.unit.read_between(typed, least, most, takes_points: takes_points) else length
-    on.set((start + by).clamp(least, most))
+  fn nudge(event: KeyEvent, typed: Str, by: Microns) {
+    start = editor.unit.read_between(typed, least, most, takes_points: takes_points)
+      else editor.unit.read(typed, takes_points: takes_points)
+      else length
+    stepped = (start + by).clamp(least, most)
+    @mistake = none
+    @is_stepped = true
+    on.set(stepped)
+    replace_entry(event, editor.unit.number(stepped))
+  }
+
+  fn note_typing() {
+    @is_stepped = false
+    if forgets_on_typing { @mistake = none }
   }
 
   <label class="length">
     {label}
     // On the field itself, this handler would put its value back at every key.
-    <span class="input" on.input={if forgets_on_typing { @mistake = none }}>
+    <span class="input" on.input={note_typing()}>
       <input
         aria-label={label}
         aria-invalid={@mistake is not none}
         inputmode={if least < 0 { "text" } else { "decimal" }}
         autocomplete="off"
         value={editor.unit.number(length)}
-        on.change={enter(value)}
-        on.keydown.up.prevent={nudge(value, step)}
-        on.keydown.down.prevent={nudge(value, -step)}
+        on.change={if not @is_stepped { enter(value) }}
+        on.keydown.up.prevent={nudge(event, value, step)}
+        on.keydown.down.prevent={nudge(event, value, -step)}
       />
       <span class="unit">{editor.unit.symbol}</span>
     </span>
@@ -70,6 +85,16 @@ pub view LengthField(
       }
     </p>
   }
+}
+
+// The page only writes to a field when its value changes, and a step may end on the saved length.
+fn replace_entry(event: KeyEvent, text: Str) {
+  field = browser.event_of(event.handle)?.target_element?.as<HTMLInputElement>() else return
+  field.value = text
+
+  // Otherwise the browser would compare the next entry with what was there before the last one.
+  field.blur()
+  field.focus()
 }
 
 // A size of type, which is in points whatever the unit.
