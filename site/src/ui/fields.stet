@@ -42,7 +42,9 @@ pub view LengthField(
     start = editor.unit.read_between(typed, least, most, takes_points: takes_points)
       else editor.unit.read(typed, takes_points: takes_points)
       else length
-    stepped = (start + by).clamp(least, most)
+
+    // The limits come first, since what was typed may be too large to add to.
+    stepped = start.clamp(least - by, most - by) + by
     @mistake = none
     @is_stepped = true
     on.set(stepped)

@@ -66,6 +66,13 @@ test "an arrow key steps from the saved length only if what's in the field can't
   }
 }
 
+test "an arrow key stops at the limit, even from the lowest length that can be read" {
+  tab = open_still()
+  tab.type("Width", "-9223372036854775")
+  tab.press("down")
+  expect tab.value("Width") == "10"
+}
+
 test "an entry counts after an arrow key, even if it's what the field had at first" {
   tab = open_still()
   tab.type("Width", "70")
