@@ -6,13 +6,13 @@ import ../carton/design { Wording }
 table letters_for(accent: Char) -> (Str, Str) {
   '\u{300}' or '\u{340}' => ("AEIOUaeiou", "ÀÈÌÒÙàèìòù")
   '\u{301}' or '\u{341}' => ("AEIOUYaeiouy", "ÁÉÍÓÚÝáéíóúý")
-  '\u{302}' => ("AEIOUaeiou", "ÂÊÎÔÛâêîôû")
-  '\u{303}' => ("ANOano", "ÃÑÕãñõ")
-  '\u{308}' => ("AEIOUYaeiouy", "ÄËÏÖÜŸäëïöüÿ")
-  '\u{30a}' => ("Aa", "Åå")
-  '\u{30c}' => ("SZsz", "ŠŽšž")
-  '\u{327}' => ("Cc", "Çç")
-  else => ("", "")
+  '\u{302}'              => ("AEIOUaeiou", "ÂÊÎÔÛâêîôû")
+  '\u{303}'              => ("ANOano", "ÃÑÕãñõ")
+  '\u{308}'              => ("AEIOUYaeiouy", "ÄËÏÖÜŸäëïöüÿ")
+  '\u{30a}'              => ("Aa", "Åå")
+  '\u{30c}'              => ("SZsz", "ŠŽšž")
+  '\u{327}'              => ("Cc", "Çç")
+  else                   => ("", "")
 }
 
 // Joins each accent to its letter, if that makes one that can be printed.
