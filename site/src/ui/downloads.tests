@@ -4,9 +4,10 @@ import test_tabs { BrowserTab, css, open_blank_tab, role }
 import ../carton/carton { Carton }
 import ../carton/design { Design, WindowPlan }
 import ../examples
+import ../files/printer
 import ../wording/lettering { Lettering }
 import ../wording/samples { worded }
-import ./steps { alerts, enter, open_design, open_page, unusual }
+import ./steps { alerts, enter, open_design, open_page, open_still, pick_face, unusual }
 
 with test_tabs
 
@@ -315,4 +316,54 @@ test "perforating fits a phone, and a tap on a download takes a length that's on
   tab.tap("Download DXF")
   expect tab.downloads().map(it => it.text())
     == [dxf_file.write(Dieline(Carton(examples.soap)).perforated(10 * mm))]
+}
+
+test "the files are named in the chosen unit, though the SVG stays in millimeters" {
+  tab = open_still()
+  tab.click("in")
+  files = ["Download PDF", "Print on the card", "Download SVG", "Download DXF"].map(
+    button => steps.download(tab, button)
+  )
+  expect tab.downloads().map(it => it.name)
+    == [".pdf", "-card.pdf", ".svg", ".dxf"].map(ending => "carton-2.441x1.181x3.465in{ending}")
+  expect files[2].contains(`width="218.25mm"`)
+}
+
+test "with slits and no marks, the SVG has only cuts, and the card has its wording and creases" {
+  tab = open_still()
+  pick_face(tab, "Back")
+  enter(tab, "Heading", "Ingredients")
+  tab.click("Get the pattern")
+  for control in ["Perforate the creases", "Mark the glue areas and upright arrows", "Close"] {
+    tab.click(control)
+  }
+
+  svg = steps.download(tab, "Download SVG")
+  paths = svg.split_text("<path").list()[1..]
+  expect paths.size == 106 and paths.count(it => it.contains("Z\"")) == 2
+  expect not svg.contains("<text")
+
+  [outside, inside] =
+    printer.print(steps.download(tab, "Print on the card")) else panic("a card has two sides")
+  expect outside.marks.map(it => if it.ink is :words(words) { words.text } else { "" })
+    == ["Lavender Soap", "Ingredients"]
+
+  // Only the footer isn't clipped to the pattern's frame.
+  pattern = inside.marks.filter(it => not it.clips.is_empty())
+  expect pattern.count(it => it.ink == :line and it.is_dashed) == 12
+  expect pattern.count(it => it.ink == :ring) == 2 and pattern.size == 12 + 2
+}
+
+test "a pasted heading is cut short with no message, and the dialog doesn't repeat a refused length" {
+  tab = open_still()
+  tab.press_in("Product name", "ctrl+a")
+  tab.paste("Product name", "Lavender & Oatmeal Goat Milk Soap")
+  tab.press("enter")
+  expect tab.value("Product name") == "Lavender & Oatmeal Goat Milk S" and alerts(tab).is_empty()
+
+  tab.type("Width", "500")
+  tab.click("Get the pattern")
+  expect alerts(tab).size == 1 and tab.count(css("dialog .trouble, dialog .mistake")) == 0
+  tab.click("Download SVG")
+  expect tab.downloads().map(it => it.name) == ["carton-62x30x88mm.svg"]
 }

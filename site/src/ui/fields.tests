@@ -1,6 +1,6 @@
 import test_tabs { BrowserTab, css }
 import ../units { Unit }
-import ./steps { enter, figures, open_still }
+import ./steps { alerts, enter, figures, open_still }
 
 with test_tabs
 
@@ -88,4 +88,44 @@ test "leaving a field after an arrow key adds no step to undo" {
   tab.press("up")
   tab.click("Undo")
   expect tab.value("Width") == "2.441" and tab.is_disabled("Undo")
+}
+
+test "a refusal stays until the next entry is finished, but Longest slit's goes on typing" {
+  tab = open_still()
+  enter(tab, "Width", "5")
+  tab.type("Width", "70")
+  expect alerts(tab) == ["“5” won’t do. Width has to be from 10 to 400 mm, so it’s still 62 mm."]
+  tab.press("enter")
+  expect alerts(tab).is_empty()
+
+  for control in ["Get the pattern", "Perforate the creases"] { tab.click(control) }
+  enter(tab, "Longest slit", "30")
+  expect tab.count(css("dialog [role=alert]")) == 1
+  tab.type("Longest slit", "10")
+  expect tab.count(css("dialog [role=alert]")) == 0
+  expect tab.texts(css("#slit-count")) == ["There are 108 slits. Cut all of the red lines."]
+}
+
+test "Size keeps its refusal when the unit changes, and has no arrow keys" {
+  tab = open_still()
+  refusal = "“30” won’t do. Size has to be from 6 to 24 points, in halves, so it’s still 8."
+  enter(tab, "Size", "30")
+  enter(tab, "Width", "5")
+  expect alerts(tab).size == 2
+  tab.click("in")
+  expect alerts(tab) == [refusal]
+  tab.press_in("Size", each("up", "down"))
+  expect tab.value("Size") == "8" and tab.is_disabled("Undo") and alerts(tab) == [refusal]
+}
+
+test "Size's refusal outlasts typing, and goes once the size is changed some other way" {
+  tab = open_still()
+  enter(tab, "Size", "9")
+  enter(tab, "Size", " ")
+  tab.type("Size", "9")
+  expect alerts(tab) == ["Size has to be from 6 to 24 points, in halves, so it’s still 9."]
+  enter(tab, "Size", "big")
+  expect tab.attribute("Size", "aria-invalid") == "true"
+  tab.click("Undo")
+  expect tab.value("Size") == "8" and alerts(tab).is_empty()
 }

@@ -167,3 +167,12 @@ test "the pattern holds still, and in view, while a drag brings a notice or ends
     tab.pointer_up()
   }
 }
+
+test "a drag straight up snaps both shifts to whole millimeters, even in inches" {
+  tab = open_page()
+  tab.click("in")
+  enter(tab, "Shift right", "1/4")
+  pull(tab, grab(tab, "#window"), 0.0, 20.0)
+  tab.pointer_up()
+  expect shift(tab) == ("0.236", "0.315")
+}

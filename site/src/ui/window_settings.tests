@@ -1,7 +1,7 @@
 import test_tabs { BrowserTab, css }
 import ../carton/design { Design, WindowPlan }
 import ../examples { soap }
-import ./steps { alerts, enter, open_design, open_page }
+import ./steps { alerts, enter, notices, open_design, open_page }
 
 with test_tabs
 
@@ -150,4 +150,17 @@ test "with no room between the tucks, only a refused window can be made to fit" 
   expect not is_cut(tab)
   tab.click("Make it fit")
   expect window_size(tab) == ("36", "14") and each_tuck_hides(tab, "5.25 mm")
+}
+
+test "a window on a tab's glue is moved down to fit, and keeps its size" {
+  tab = open_page()
+  tab.click("Hanging tab")
+  tab.click(css("label", text: "Back"))
+  enter(tab, "Shift up", "30")
+  expect alerts(tab) == [
+    "The window won’t be cut. It would cross the glue area on the back, so the joint wouldn’t hold.",
+  ]
+  tab.click("Make it fit")
+  expect window_size(tab) == ("36", "40") and notices(tab).is_empty()
+  expect tab.value("Shift right") == "0" and tab.value("Shift up") == "10.5"
 }

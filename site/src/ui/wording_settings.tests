@@ -130,6 +130,24 @@ test "each face keeps its own small print that's too long, until a reload" {
   expect notices(tab).is_empty()
 }
 
+test "refused small print isn't linked, and outlasts another change and its undoing" {
+  (tab, long) = (open_still(), "Olive oil ".repeat(62))
+  paste_small_print(tab, long)
+  tab.click("Copy a link")
+  expect tab.copied()?.ends_with(link_to(examples.soap)) == true
+  for control in ["Hanging tab", "Undo"] { tab.click(control) }
+  expect tab.value("Small print") == long
+  expect refusals(tab) == [refusal(620)] and notices(tab) == [not_used("front")]
+}
+
+test "a reload drops wording that's still being typed" {
+  tab = open_still()
+  enter_small_print(tab, weight)
+  tab.type("Small print", "{weight} Almond.")
+  tab.reload()
+  expect tab.value("Small print") == weight
+}
+
 fn saved_design(tab: BrowserTab) -> Design {
   json.decode<Design>(tab.stored(:local, "design") else return examples.soap)
 }
