@@ -1,12 +1,11 @@
 // The controls that the settings are made of.
 import browser
-import ../carton/design { TypeSize, largest_type, smallest_type }
+import ../carton/design { TypeSize }
 import ../carton/geometry { Microns, mm }
 import ../editor
-import ../units { points }
+import ../measures { Lengths, Measure, TypeSizes }
 
-// A length in the chosen unit. `on.set` only ever gets one that's from `least` to `most`. An entry
-// counts once it's finished, since "500" would otherwise pass through 50, and stay there.
+// A length in the chosen unit. `on.set` only ever gets one that's from `least` to `most`.
 pub view LengthField(
   label: Str,
   length: Microns,
@@ -14,46 +13,62 @@ pub view LengthField(
   most: Microns,
   step: Microns = mm,
   takes_points: Bool = false,
-  // Otherwise a message stays until the next entry is finished.
   forgets_on_typing: Bool = false,
   on.set: Microns,
 ) {
-  var mistake: Text? = none
+  <NumberField
+    label={label}
+    measure={Lengths { unit: editor.unit, least, most, step, takes_points }}
+    amount={length}
+    forgets_on_typing={forgets_on_typing}
+    on.set={on.set(value)}
+  />
+}
+
+pub view SizeField(size: TypeSize, on.set: TypeSize) {
+  <NumberField label="Size" measure={TypeSizes {}} amount={size} on.set={on.set(value)}/>
+}
+
+// An entry counts once it's finished, since "500" would otherwise pass through 50, and stay there.
+view NumberField<M: Measure + Equal + Owned + Copy>(
+  label: Str,
+  measure: M,
+  amount: Int,
+  // Otherwise a refusal stays until the next entry is finished. Only Longest slit asks for this.
+  // It once kept the download buttons from moving under a click, which leaving.stet now does for
+  // every field. It stays because it's one of the rules in README.md.
+  forgets_on_typing: Bool = false,
+  on.set: Int,
+) {
+  var refused: Text? = none
 
   // The field's text came from an arrow key, so it has already counted.
   var is_stepped = false
 
-  task forget_mistake {
-    restart on length, editor.unit
+  // A length's measure changes with the unit, and a size's never does.
+  task forget_refusal {
+    restart on amount, measure
 
-    @mistake = none
+    @refused = none
   }
 
   fn enter(typed: Str) {
-    @mistake = none
-    if editor.unit.read_between(typed, least, most, takes_points: takes_points) is some(entered) {
-      on.set(entered)
-    } else {
-      @mistake = typed.trim()
-    }
+    @refused = none
+    if measure.read(typed) is some(entered) { on.set(entered) } else { @refused = typed.trim() }
   }
 
-  fn nudge(event: KeyEvent, typed: Str, by: Microns) {
-    start = editor.unit.read_between(typed, least, most, takes_points: takes_points)
-      else editor.unit.read(typed, takes_points: takes_points)
-      else length
-
-    // The limits come first, since what was typed may be too large to add to.
-    stepped = start.clamp(least - by, most - by) + by
-    @mistake = none
+  fn nudge(event: KeyEvent, typed: Str, sign: Int) {
+    stepped = measure.stepped(typed, amount, sign) else return
+    event.prevent_default()
+    @refused = none
     @is_stepped = true
     on.set(stepped)
-    replace_entry(event, editor.unit.number(stepped))
+    replace_entry(event, measure.number(stepped))
   }
 
   fn note_typing() {
     @is_stepped = false
-    if forgets_on_typing { @mistake = none }
+    if forgets_on_typing { @refused = none }
   }
 
   <label class="length">
@@ -62,30 +77,19 @@ pub view LengthField(
     <span class="input" on.input={note_typing()}>
       <input
         aria-label={label}
-        aria-invalid={@mistake is not none}
-        inputmode={if least < 0 { "text" } else { "decimal" }}
+        aria-invalid={@refused is not none}
+        inputmode={if measure.can_be_negative() { "text" } else { "decimal" }}
         autocomplete="off"
-        value={editor.unit.number(length)}
+        value={measure.number(amount)}
         on.change={if not @is_stepped { enter(value) }}
-        on.keydown.up.prevent={nudge(event, value, step)}
-        on.keydown.down.prevent={nudge(event, value, -step)}
+        on.keydown.up={nudge(event, value, 1)}
+        on.keydown.down={nudge(event, value, -1)}
       />
-      <span class="unit">{editor.unit.symbol}</span>
+      <span class="unit">{measure.symbol()}</span>
     </span>
   </label>
-  if @mistake is some(mistake) {
-    <p class="mistake" role="alert">
-      (unit, quoted) = (editor.unit, "“{mistake.first_bytes(20)}”")
-      if mistake.is_empty() or unit.is_length(mistake, takes_points: takes_points) {
-        if not mistake.is_empty() { "{quoted} won’t do. " }
-        "{label} has to be from {unit.number(least)} to {unit.show(most)}, "
-        "so it’s still {unit.show(length)}."
-      } else {
-        "{quoted} can’t be read as a length, so {label} is still {unit.show(length)}. "
-        "Try one like “{unit.show(length)}”"
-        if takes_points { " or “18pt”." } else { "." }
-      }
-    </p>
+  if @refused is some(typed) {
+    <p class="mistake" role="alert">{measure.refusal(label, typed, amount)}</p>
   }
 }
 
@@ -98,46 +102,6 @@ fn replace_entry(event: KeyEvent, text: Str) {
   field.blur()
   field.focus()
 }
-
-// A size of type, which is in points whatever the unit.
-pub view SizeField(size: TypeSize, on.set: TypeSize) {
-  var mistake: Text? = none
-
-  task forget_mistake {
-    restart on size
-
-    @mistake = none
-  }
-
-  fn enter(typed: Str) {
-    @mistake = none
-    if read_size(typed) is some(entered) { on.set(entered) } else { @mistake = typed.trim() }
-  }
-
-  <label class="length">
-    "Size"
-    <span class="input">
-      <input
-        aria-label="Size"
-        aria-invalid={@mistake is not none}
-        inputmode="decimal"
-        autocomplete="off"
-        value={points(size)}
-        on.change={enter(value)}
-      />
-      <span class="unit">"pt"</span>
-    </span>
-  </label>
-  if @mistake is some(mistake) {
-    <p class="mistake" role="alert">
-      if not mistake.is_empty() { "“{mistake.first_bytes(20)}” won’t do. " }
-      "Size has to be from {points(smallest_type)} to {points(largest_type)} points, in halves, "
-      "so it’s still {points(size)}."
-    </p>
-  }
-}
-
-fn read_size(typed: Str) -> TypeSize? { TypeSize.of(try units.read_half_points(typed)) }
 
 // Radio buttons that are drawn as tiles.
 pub view Tiles<T: Equal + Owned + Copy>(
