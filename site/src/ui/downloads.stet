@@ -1,3 +1,4 @@
+// The download dialog, and the four files that it gives.
 import browser
 import icons { Icon }
 import widgets/dialog
@@ -13,40 +14,70 @@ import ../wording/labels
 import ./fields { LengthField, Switch, Tiles }
 import ./notices { Notices }
 
+// What each file gets, besides its cuts. Slits take the place of the creases. The marks are the
+// glue areas, the arrows and the panels' names, and moved names have made way for the wording.
+table Download | slits: When    | marks: When | wording: When | moved_names: When {
+  pdf          | :no            | :if_marked  | :no           | :no
+  card         | :no            | :if_marked  | :yes          | :no
+  svg          | :if_perforated | :if_marked  | :if_marked    | :if_marked
+  dxf          | :if_perforated | :if_marked  | :no           | :no
+}
+
+type When = no | yes | if_marked | if_perforated
+
 var is_open = false
 var paper = Paper.a4
-var has_guides = true
+var has_marks = true
 var is_perforated = false
 var longest_slit: SlitLimit = 6 * mm
 
-live marked = Dieline(editor.carton)
-live dieline = if @has_guides { @marked } else { Dieline { ..@marked, glue: [], labels: [] } }
+live dieline = Dieline(editor.carton)
 
-// Only the SVG and the DXF go to a machine. The PDFs always keep their creases.
-fn for_machine(lines: Dieline) -> Dieline {
-  if @is_perforated { lines.perforated(@longest_slit) } else { lines }
+fn gets(when: When) -> Bool {
+  match when {
+    :no => false
+    :yes => true
+    :if_marked => @has_marks
+    :if_perforated => @is_perforated
+  }
 }
 
-fn dxf_drawing() -> Text { dxf_file.write(for_machine(@dieline)) }
+fn lines_in(file: Download) -> Dieline {
+  named = if gets(file.moved_names) {
+    labels.make_way(editor.carton, editor.lettering)
+  } else {
+    @dieline
+  }
 
-fn svg_drawing() -> Text {
-  if not @has_guides { return svg_file.write(for_machine(@dieline)) }
-  svg_file.write(
-    for_machine(labels.make_way(editor.carton, editor.lettering)),
-    wording: editor.lettering.lines(),
-  )
+  lines = if gets(file.marks) { named } else { Dieline { ..named, glue: [], labels: [] } }
+  if gets(file.slits) { lines.perforated(@longest_slit) } else { lines }
 }
 
-fn download(contents: Str, extension: Str, kind: Str, suffix: Str = "") {
+// Only the card's and the SVG's writers can print wording.
+fn contents_of(file: Download) -> Text {
+  lines = lines_in(file)
+  wording = if gets(file.wording) { editor.lettering.lines() } else { [] }
+  match file {
+    :pdf => pdf_file.write(lines, @paper, editor.unit)
+    :card => pdf_file.write_card(lines, wording, @paper, editor.unit)
+      else panic("a card is only offered if it fits its paper")
+    :svg => svg_file.write(lines, wording: wording)
+    :dxf => dxf_file.write(lines)
+  }
+}
+
+table ending_and_type(file: Download) -> (Str, Str) {
+  :pdf  => (".pdf", "application/pdf")
+  :card => ("-card.pdf", "application/pdf")
+  :svg  => (".svg", "image/svg+xml")
+  :dxf  => (".dxf", "image/vnd.dxf")
+}
+
+fn save(file: Download) {
   (design, unit) = (editor.design, editor.unit)
   size = [design.width, design.depth, design.height].map(side => unit.number(side)).join("x")
-  Files.download(File([contents], "carton-{size}{unit.symbol}{suffix}.{extension}", type: kind))
-}
-
-fn download_card() {
-  file = pdf_file.write_card(@dieline, editor.lettering.lines(), @paper, editor.unit)
-    else panic("a card is only offered if it fits its paper")
-  download(file, "pdf", "application/pdf", suffix: "-card")
+  (ending, kind) = ending_and_type(file)
+  Files.download(File([contents_of(file)], "carton-{size}{unit.symbol}{ending}", type: kind))
 }
 
 pub view Downloads() {
@@ -70,8 +101,8 @@ pub view Downloads() {
         <section>
           <Switch
             label="Mark the glue areas and upright arrows"
-            is_on={@has_guides}
-            on.switch={@has_guides = value}
+            is_on={@has_marks}
+            on.switch={@has_marks = value}
           />
           <p>
             "Turn this off to get just the cuts and the creases. "
@@ -99,12 +130,7 @@ view ToPrint() {
       }
     </p>
     <p>"Print at 100%, and check the ruler at the foot of the page."</p>
-    <button
-      class="primary"
-      on.click={download(pdf_file.write(@dieline, @paper, editor.unit), "pdf", "application/pdf")}
-    >
-      "Download PDF"
-    </button>
+    <button class="primary" on.click={save(:pdf)}>"Download PDF"</button>
   </section>
 }
 
@@ -118,7 +144,7 @@ view OnCard() {
         "This has two pages, for one sheet of the paper above. "
         "The first has the wording, and the second has the lines and says how to turn the sheet."
       </p>
-      <button on.click={download_card()}>"Print on the card"</button>
+      <button on.click={save(:card)}>"Print on the card"</button>
     } else {
       <p class="unavailable" role="status">
         "Print on the card needs a single sheet, and this pattern takes several pages of "
@@ -148,7 +174,7 @@ view ToCut() {
         />
       </div>
       <p id="slit-count" role="status">
-        "There are {for_machine(@dieline).slits.size} slits. Cut all of the red lines."
+        "There are {lines_in(:dxf).slits.size} slits. Cut all of the red lines."
       </p>
     }
     <p>
@@ -162,8 +188,8 @@ view ToCut() {
       "Try one carton before you cut many."
     </p>
     <div class="fields">
-      <button on.click={download(svg_drawing(), "svg", "image/svg+xml")}>"Download SVG"</button>
-      <button on.click={download(dxf_drawing(), "dxf", "image/vnd.dxf")}>"Download DXF"</button>
+      <button on.click={save(:svg)}>"Download SVG"</button>
+      <button on.click={save(:dxf)}>"Download DXF"</button>
     </div>
   </section>
 }

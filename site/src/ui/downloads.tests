@@ -7,7 +7,7 @@ import ../examples
 import ../files/printer
 import ../wording/lettering { Lettering }
 import ../wording/samples { worded }
-import ./steps { alerts, enter, open_design, open_page, open_still, pick_face, unusual }
+import ./steps { alerts, download, enter, open_design, open_page, open_still, pick_face, unusual }
 
 with test_tabs
 
@@ -49,7 +49,7 @@ test "a refused window is pointed out, and left out of the file until it fits" {
     == [1, 2]
 }
 
-test "the guides can be left out, which keeps the creases, so the dialog says to score those" {
+test "the marks can be left out, which keeps the creases, so the dialog says to score those" {
   tab = open_page()
   tab.click("Get the pattern")
   tab.click("Download DXF")
@@ -69,7 +69,7 @@ fn lettered_svg(design: Design) -> Text {
 }
 
 // Each writer's own tests read its file back, so this shows that the page gives them all they need.
-test "each button gives the whole file, and leaving out the guides loses no cut or crease" {
+test "each button gives the whole file, and leaving out the marks loses no cut or crease" {
   tab = open_design(unusual)
   tab.click("in")
   tab.click("Get the pattern")
@@ -322,7 +322,7 @@ test "the files are named in the chosen unit, though the SVG stays in millimeter
   tab = open_still()
   tab.click("in")
   files = ["Download PDF", "Print on the card", "Download SVG", "Download DXF"].map(
-    button => steps.download(tab, button)
+    button => download(tab, button)
   )
   expect tab.downloads().map(it => it.name)
     == [".pdf", "-card.pdf", ".svg", ".dxf"].map(ending => "carton-2.441x1.181x3.465in{ending}")
@@ -338,13 +338,13 @@ test "with slits and no marks, the SVG has only cuts, and the card has its wordi
     tab.click(control)
   }
 
-  svg = steps.download(tab, "Download SVG")
+  svg = download(tab, "Download SVG")
   paths = svg.split_text("<path").list()[1..]
   expect paths.size == 106 and paths.count(it => it.contains("Z\"")) == 2
   expect not svg.contains("<text")
 
   [outside, inside] =
-    printer.print(steps.download(tab, "Print on the card")) else panic("a card has two sides")
+    printer.print(download(tab, "Print on the card")) else panic("a card has two sides")
   expect outside.marks.map(it => if it.ink is :words(words) { words.text } else { "" })
     == ["Lavender Soap", "Ingredients"]
 
