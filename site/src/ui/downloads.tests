@@ -1,6 +1,6 @@
 import codec
 import sha256
-import test_tabs { BrowserTab, css, open_blank_tab, role }
+import test_tabs { BrowserTab, css, role }
 import ../carton/carton { Carton }
 import ../carton/design { Design, WindowPlan }
 import ../examples
@@ -298,11 +298,7 @@ test "the switch and the length stay while the page is open, and aren't saved, l
 
 test "perforating fits a phone, and a tap on a download takes a length that's only been typed" {
   set_time_limit(120s)
-  tab = open_blank_tab()
-  tab.add_touch_screen()
-  tab.set_reduced_motion(true)
-  tab.resize(340, 640)
-  tab.visit("/")
+  tab = open_still(width: 340, height: 640, has_touch: true)
   for control in ["Get the pattern", "Perforate the creases"] { tab.tap(control) }
   enter(tab, "Longest slit", "w".repeat(20))
   box = tab.bounding_box(css("dialog"))

@@ -37,11 +37,16 @@ pub fn open_page(address: Str = "/") -> BrowserTab {
 }
 
 // The preview doesn't play here, which makes a long test much quicker.
-pub fn open_still(width: Int = 1440, has_touch: Bool = false, browser: Str = "tab") -> BrowserTab {
+pub fn open_still(
+  width: Int = 1440,
+  height: Int = 900,
+  has_touch: Bool = false,
+  browser: Str = "tab",
+) -> BrowserTab {
   tab = open_blank_tab(browser: browser)
   if has_touch { tab.add_touch_screen() }
   tab.set_reduced_motion(true)
-  tab.resize(width, 900)
+  tab.resize(width, height)
   tab.visit("/")
   tab
 }

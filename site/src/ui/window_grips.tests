@@ -1,5 +1,5 @@
-import test_tabs { BrowserTab, css, open_blank_tab, role }
-import ./steps { alerts, enter, open_page }
+import test_tabs { BrowserTab, css, role }
+import ./steps { alerts, enter, open_page, open_still }
 
 with test_tabs
 
@@ -78,16 +78,8 @@ test "a click doesn't round off a place that was typed" {
   expect shift(tab) == ("1.25", "-12")
 }
 
-fn open_touch_screen() -> BrowserTab {
-  tab = open_blank_tab()
-  tab.add_touch_screen()
-  tab.resize(1440, 900)
-  tab.visit("/")
-  tab
-}
-
 test "a finger drags it too, and a touch that's interrupted changes nothing" {
-  tab = open_touch_screen()
+  tab = open_still(has_touch: true)
   hold = find(tab, "#window")
   tab.finger_down(css(".mat"), hold.x, hold.y)
   tab.finger_move(css(".mat"), hold.x, hold.y - 20.0 * hold.scale)
@@ -97,7 +89,7 @@ test "a finger drags it too, and a touch that's interrupted changes nothing" {
 }
 
 test "a pinch that starts on the window doesn't throw it" {
-  tab = open_touch_screen()
+  tab = open_still(has_touch: true)
   hold = find(tab, "#window")
   tab.finger_down(css(".mat"), hold.x, hold.y - 25.0)
   tab.finger_down(css(".mat"), hold.x, hold.y + 25.0, finger: 2)
@@ -109,7 +101,7 @@ test "a pinch that starts on the window doesn't throw it" {
 
 test "two fingers on any of its grips change nothing, and one can still drag it afterward" {
   set_time_limit(120s)
-  (tab, mat) = (open_touch_screen(), css(".mat"))
+  (tab, mat) = (open_still(has_touch: true), css(".mat"))
   grips = [find(tab, "#window"), find(tab, "#corner")]
   for (first, second) in [(0, 0), (0, 1), (1, 0), (1, 1)] {
     holds = [grips[first], grips[second]]

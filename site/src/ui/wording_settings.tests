@@ -1,6 +1,6 @@
 import json
 import random
-import test_tabs { BrowserTab, css, open_blank_tab, open_tab, role }
+import test_tabs { BrowserTab, css, open_tab, role }
 import ../carton/design { Design }
 import ../examples
 import ../wording/samples { list, weight }
@@ -284,11 +284,7 @@ test "an untouched soap that was saved before there was wording gives way with n
 }
 
 test "on a phone, a tap on another face keeps what was typed" {
-  tab = open_blank_tab()
-  tab.add_touch_screen()
-  tab.set_reduced_motion(true)
-  tab.resize(340, 700)
-  tab.visit("/")
+  tab = open_still(width: 340, height: 700, has_touch: true)
   tab.type("Small print", weight)
   tab.tap(role(:tab, "Bottom"))
   expect entries(tab) == ["", "", "8"]
