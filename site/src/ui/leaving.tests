@@ -1,5 +1,6 @@
 import random
 import test_tabs { BrowserTab, css, role, wait }
+import ./holds { Pointer, aim }
 import ./steps { alerts, enter, figures, open_still }
 
 with test_tabs
@@ -143,26 +144,10 @@ test "a press that slides off its button finishes the entry, and does no more" {
   expect figures(tab)[0] == "72 × 32 × 90 mm" and tab.is_checked("Tuck lid")
 }
 
-// This goes up and to the right from the middle of the target, wherever that then moves to.
-fn drag(tab: BrowserTab, target: Str, has_touch: Bool) {
-  (main, box) = (tab.bounding_box(css("main")), tab.bounding_box(css(target)))
-  (x, y) = (box.x + box.width / 2.0 - main.x, box.y + box.height / 2.0 - main.y)
-  if has_touch {
-    tab.finger_down(css("main"), x, y)
-    tab.finger_move(css("main"), x + 12.0, y - 24.0)
-    tab.finger_up()
-  } else {
-    tab.point_at(css("main"), x, y)
-    tab.pointer_down()
-    tab.point_at(css("main"), x + 12.0, y - 24.0)
-    tab.pointer_up()
-  }
-}
-
 test "whatever is dragged, it's as if the entry had been finished first" {
   set_time_limit(240s)
-  has_touch = each(false, true)
-  pair = open_pair(1440, has_touch)
+  pointer = each(Pointer.mouse, Pointer.finger(1))
+  pair = open_pair(1440, pointer != :mouse)
 
   // The first of these makes the pattern so tall that a notice changes its scale.
   entries = [
@@ -172,7 +157,7 @@ test "whatever is dragged, it's as if the entry had been finished first" {
   for target in ["#window", "#corner", "#stage", "[type=range]"] {
     for (field, text) in if target is "#window" | "#corner" { entries[..] } else { entries[..1] } {
       pair.type(field, text)
-      for tab in pair.both() { drag(tab, target, has_touch) }
+      for tab in pair.both() { aim(tab, target, pointer).drag(12.0, 24.0) }
       pair.check_alike()
     }
 

@@ -1,30 +1,19 @@
 import test_tabs { BrowserTab, css, role }
+import ./holds { Hold, Pointer, aim }
 import ./steps { alerts, enter, open_page, open_still }
 
 with test_tabs
 
-// Where the middle of a grip is on the mat, and how many pixels make a millimeter.
-data Hold { x: F64, y: F64, scale: F64 }
-
-fn find(tab: BrowserTab, grip: Str) -> Hold {
-  (mat, box) = (tab.bounding_box(css(".mat")), tab.bounding_box(css(grip)))
-  Hold {
-    x: box.x + box.width / 2.0 - mat.x,
-    y: box.y + box.height / 2.0 - mat.y,
-    scale: tab.bounding_box(css("#window")).width / 36.0,
-  }
-}
-
-fn grab(tab: BrowserTab, grip: Str) -> Hold {
+// A hold that's pulled by millimeters of the pattern, in which the soap's window is 36 wide.
+fn find(tab: BrowserTab, grip: Str, pointer: Pointer = :mouse) -> Hold {
   tab.resize(1440, 900)
-  hold = find(tab, grip)
-  pull(tab, hold, 0.0, 0.0)
-  tab.pointer_down()
-  hold
+  Hold { ..aim(tab, grip, pointer), scale: tab.bounding_box(css("#window")).width / 36.0 }
 }
 
-fn pull(tab: BrowserTab, hold: Hold, right: F64, up: F64) {
-  tab.point_at(css(".mat"), hold.x + right * hold.scale, hold.y - up * hold.scale)
+fn grab(tab: BrowserTab, grip: Str, pointer: Pointer = :mouse) -> Hold {
+  hold = find(tab, grip, pointer: pointer)
+  hold.press()
+  hold
 }
 
 fn shift(tab: BrowserTab) -> (Text, Text) { (tab.value("Shift right"), tab.value("Shift up")) }
@@ -32,13 +21,13 @@ fn shift(tab: BrowserTab) -> (Text, Text) { (tab.value("Shift right"), tab.value
 test "a window is refused while it's dragged over a crease, and cut where it's dropped" {
   tab = open_page()
   hold = grab(tab, "#window")
-  pull(tab, hold, -25.0, 0.0)
+  hold.pull(-25.0, 0.0)
   expect alerts(tab).size == 1 and tab.count(css(".refused")) == 1
 
   // The middle of the back is 98.25 mm to the left.
-  pull(tab, hold, -93.25, 20.0)
-  tab.pointer_up()
-  pull(tab, hold, -90.0, 15.0)
+  hold.pull(-93.25, 20.0)
+  hold.release()
+  hold.pull(-90.0, 15.0)
   expect shift(tab) == ("5", "8")
     and tab.is_checked(role(:radio, "Back"))
     and alerts(tab).is_empty()
@@ -46,43 +35,38 @@ test "a window is refused while it's dragged over a crease, and cut where it's d
 
 test "its corner resizes it" {
   tab = open_page()
-  pull(tab, grab(tab, "#corner"), 4.0, 5.0)
-  tab.pointer_up()
+  find(tab, "#corner").drag(4.0, 5.0)
   expect tab.value("Window width") == "44" and tab.value("Window height") == "30"
 }
 
 test "it stays under the pointer when the pattern is zoomed" {
   tab = open_page()
   tab.click("Zoom in")
-  pull(tab, grab(tab, "#window"), 6.0, 0.0)
-  tab.pointer_up()
+  find(tab, "#window").drag(6.0, 0.0)
   expect shift(tab) == ("6", "-12")
 }
 
 test "Escape puts it back, though the pointer goes on" {
   tab = open_page()
   hold = grab(tab, "#window")
-  pull(tab, hold, 7.0, 0.0)
+  hold.pull(7.0, 0.0)
   expect shift(tab) == ("7", "-12")
   tab.press("escape")
-  pull(tab, hold, 9.0, 0.0)
-  tab.pointer_up()
+  hold.pull(9.0, 0.0)
+  hold.release()
   expect shift(tab) == ("0", "-12")
 }
 
 test "a click doesn't round off a place that was typed" {
   tab = open_page()
   enter(tab, "Shift right", "1.25")
-  _ = grab(tab, "#window")
-  tab.pointer_up()
+  grab(tab, "#window").release()
   expect shift(tab) == ("1.25", "-12")
 }
 
 test "a finger drags it too, and a touch that's interrupted changes nothing" {
   tab = open_still(has_touch: true)
-  hold = find(tab, "#window")
-  tab.finger_down(css(".mat"), hold.x, hold.y)
-  tab.finger_move(css(".mat"), hold.x, hold.y - 20.0 * hold.scale)
+  grab(tab, "#window", pointer: :finger(1)).pull(0.0, 20.0)
   expect shift(tab) == ("0", "8")
   tab.cancel_touch()
   expect shift(tab) == ("0", "-12")
@@ -90,42 +74,40 @@ test "a finger drags it too, and a touch that's interrupted changes nothing" {
 
 test "a pinch that starts on the window doesn't throw it" {
   tab = open_still(has_touch: true)
-  hold = find(tab, "#window")
-  tab.finger_down(css(".mat"), hold.x, hold.y - 25.0)
-  tab.finger_down(css(".mat"), hold.x, hold.y + 25.0, finger: 2)
-  tab.finger_move(css(".mat"), hold.x, hold.y - 28.0)
-  tab.finger_up()
-  tab.finger_up(finger: 2)
+  middle = aim(tab, "#window", :finger(1))
+  upper = Hold { ..middle, y: middle.y - 25.0 }
+  lower = Hold { ..middle, y: middle.y + 25.0, pointer: :finger(2) }
+  for hold in [upper, lower] { hold.press() }
+  upper.pull(0.0, 3.0)
+  for hold in [upper, lower] { hold.release() }
   expect shift(tab) == ("0", "-12")
 }
 
 test "two fingers on any of its grips change nothing, and one can still drag it afterward" {
   set_time_limit(120s)
-  (tab, mat) = (open_still(has_touch: true), css(".mat"))
-  grips = [find(tab, "#window"), find(tab, "#corner")]
+  tab = open_still(has_touch: true)
+  grips = ["#window", "#corner"].map(grip => aim(tab, grip, :finger(1)))
   for (first, second) in [(0, 0), (0, 1), (1, 0), (1, 1)] {
-    holds = [grips[first], grips[second]]
+    holds = [grips[first], Hold { ..grips[second], pointer: :finger(2) }]
     for order in [[0, 1], [1, 0]] {
-      for i, hold in holds { tab.finger_down(mat, hold.x, hold.y, finger: i + 1) }
+      for hold in holds { hold.press() }
       for i in order {
-        tab.finger_move(mat, holds[i].x, holds[i].y - 20.0, finger: i + 1)
-        tab.finger_up(finger: i + 1)
+        holds[i].pull(0.0, 20.0)
+        holds[i].release()
         expect tab.is_disabled("Undo") and shift(tab) == ("0", "-12")
       }
     }
   }
 
-  tab.finger_down(mat, grips[0].x, grips[0].y)
-  tab.finger_move(mat, grips[0].x, grips[0].y - 20.0 * grips[0].scale)
-  tab.finger_up()
+  find(tab, "#window", pointer: :finger(1)).drag(0.0, 20.0)
   expect shift(tab) == ("0", "8")
 }
 
 test "a whole drag is one step to undo" {
   tab = open_page()
   hold = grab(tab, "#window")
-  for right in [3.0, 5.0, 7.0] { pull(tab, hold, right, 0.0) }
-  tab.pointer_up()
+  for right in [3.0, 5.0, 7.0] { hold.pull(right, 0.0) }
+  hold.release()
   tab.click("Undo")
   expect shift(tab) == ("0", "-12") and tab.is_disabled("Undo")
 }
@@ -133,8 +115,7 @@ test "a whole drag is one step to undo" {
 test "a drag straight after a length is typed does both, as two steps to undo" {
   tab = open_page()
   tab.type("Window width", "30")
-  pull(tab, grab(tab, "#window"), 0.0, 20.0)
-  tab.pointer_up()
+  find(tab, "#window").drag(0.0, 20.0)
   expect tab.value("Window width") == "30" and shift(tab) == ("0", "8")
   tab.click("Undo")
   expect tab.value("Window width") == "30" and shift(tab) == ("0", "-12")
@@ -142,8 +123,7 @@ test "a drag straight after a length is typed does both, as two steps to undo" {
   expect tab.value("Window width") == "36" and tab.is_disabled("Undo")
 
   tab.type("Thickness", "0.6")
-  pull(tab, grab(tab, "#corner"), 4.0, 5.0)
-  tab.pointer_up()
+  find(tab, "#corner").drag(4.0, 5.0)
   expect ["Thickness", "Window width", "Window height"].map(it => tab.value(it))
     == ["0.6", "44", "30"]
 }
@@ -153,10 +133,10 @@ test "the pattern holds still, and in view, while a drag brings a notice or ends
   for (right, count) in [(-25.0, 1), (25.0, 0)] {
     hold = grab(tab, "#window")
     mat = tab.bounding_box(css(".mat"))
-    pull(tab, hold, right, 0.0)
+    hold.pull(right, 0.0)
     expect alerts(tab).size == count and tab.bounding_box(css(".mat")) == mat
     expect count == 0 or tab.bounding_box(css(".trouble")).y >= mat.y + mat.height
-    tab.pointer_up()
+    hold.release()
   }
 }
 
@@ -164,7 +144,6 @@ test "a drag straight up snaps both shifts to whole millimeters, even in inches"
   tab = open_page()
   tab.click("in")
   enter(tab, "Shift right", "1/4")
-  pull(tab, grab(tab, "#window"), 0.0, 20.0)
-  tab.pointer_up()
+  find(tab, "#window").drag(0.0, 20.0)
   expect shift(tab) == ("0.236", "0.315")
 }
