@@ -1,6 +1,6 @@
 import test_tabs { BrowserTab, css }
 import ../units { Unit }
-import ./steps { alerts, enter, figures, open_still }
+import ./steps { alerts, download, enter, figures, open_page, open_still }
 
 with test_tabs
 
@@ -55,6 +55,46 @@ test "each press of an arrow key steps from what's in the field, and that's what
     enter(tab, field.label, unit.number(saved))
     expect length_in(tab, field, unit) == saved
   }
+}
+
+test "the arrow keys step from what's typed, and stop at the limit" {
+  tab = open_page()
+  tab.type("Depth", "11.5")
+  tab.press("down")
+  expect tab.value("Depth") == "10.5"
+  tab.press("down")
+  expect tab.value("Depth") == "10" and figures(tab)[0] == "64 × 12 × 90 mm"
+}
+
+test "an arrow key goes on past the saved length, and the figures and the file follow it" {
+  tab = open_still()
+  tab.type("Width", "61")
+  for width in 62..=66 {
+    tab.press("up")
+    expect tab.value("Width") == "{width}"
+  }
+
+  expect figures(tab)[0] == "68 × 32 × 90 mm"
+  expect download(tab, "Download SVG").contains(`width="226.25mm"`)
+  expect tab.downloads()[0].name == "carton-66x30x88mm.svg"
+}
+
+test "it does so downward, in other fields, and at a limit" {
+  tab = open_still()
+  for (field, typed, key, presses, wanted) in [
+    ("Width", "63", "down", 3, "60"),
+    ("Thickness", "0.45", "up", 2, "0.55"),
+    ("Shift up", "-11", "down", 2, "-13"),
+  ] {
+    tab.type(field, typed)
+    for _ in 0..presses { tab.press(key) }
+    expect tab.value(field) == wanted
+  }
+
+  enter(tab, "Width", "400")
+  tab.type("Width", "399")
+  for _ in 0..2 { tab.press("up") }
+  expect tab.value("Width") == "400" and figures(tab)[0] == "402 × 32 × 90 mm"
 }
 
 test "an arrow key steps from the saved length only if what's in the field can't be read" {

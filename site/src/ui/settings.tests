@@ -1,5 +1,5 @@
 import test_tabs { css, role }
-import ./steps { alerts, download, enter, figures, open_page, open_still }
+import ./steps { alerts, enter, figures, open_page }
 
 with test_tabs
 
@@ -67,46 +67,6 @@ test "inches are shown and read, and switching units loses nothing" {
   expect figures(tab)[0] == "2.52 × 1.26 × 3.579 in"
   tab.click("mm")
   expect figures(tab)[0] == "64 × 32 × 90.9 mm"
-}
-
-test "the arrow keys step from what's typed, and stop at the limit" {
-  tab = open_page()
-  tab.type("Depth", "11.5")
-  tab.press("down")
-  expect tab.value("Depth") == "10.5"
-  tab.press("down")
-  expect tab.value("Depth") == "10" and figures(tab)[0] == "64 × 12 × 90 mm"
-}
-
-test "an arrow key goes on past the saved length, and the figures and the file follow it" {
-  tab = open_still()
-  tab.type("Width", "61")
-  for width in 62..=66 {
-    tab.press("up")
-    expect tab.value("Width") == "{width}"
-  }
-
-  expect figures(tab)[0] == "68 × 32 × 90 mm"
-  expect download(tab, "Download SVG").contains(`width="226.25mm"`)
-  expect tab.downloads()[0].name == "carton-66x30x88mm.svg"
-}
-
-test "it does so downward, in other fields, and at a limit" {
-  tab = open_still()
-  for (field, typed, key, presses, wanted) in [
-    ("Width", "63", "down", 3, "60"),
-    ("Thickness", "0.45", "up", 2, "0.55"),
-    ("Shift up", "-11", "down", 2, "-13"),
-  ] {
-    tab.type(field, typed)
-    for _ in 0..presses { tab.press(key) }
-    expect tab.value(field) == wanted
-  }
-
-  enter(tab, "Width", "400")
-  tab.type("Width", "399")
-  for _ in 0..2 { tab.press("up") }
-  expect tab.value("Width") == "400" and figures(tab)[0] == "402 × 32 × 90 mm"
 }
 
 test "each closure brings its own panels" {
