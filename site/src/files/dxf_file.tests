@@ -3,30 +3,6 @@ import ../carton/design { Design }
 import ../carton/perforation { SlitLimit }
 import ./drawings { Drawing, Words, drawing_of, facing, read_mm, with_window }
 
-// The values that one code has, in every entity of one kind on one layer.
-fn values(file: Str, kind: Str, layer: Str, code: Str) -> List<Text> {
-  var found = List<Text>(), current = ("", "")
-  for pair in file.lines().chunks(2) {
-    if pair[0] == "0" { current = (pair[1], "") }
-    if pair[0] == "8" { current.1 = pair[1] }
-    if pair[0] == code and current.0 == kind and current.1 == layer { found.push(pair[1]) }
-  }
-
-  found
-}
-
-test "a sleeve's lines are on their layers, in millimeters" {
-  file = write(Dieline(Carton(Design { top: :open, bottom: :open, wants_window: true })))
-  expect values(file, "VERTEX", "CREASE", "10")
-    == ["97.5", "97.5", "162.5", "162.5", "65", "65", "0.5", "0.5"]
-  expect values(file, "VERTEX", "CREASE", "20")[..2] == ["0", "90"]
-  expect values(file, "POLYLINE", "CUT", "70") == ["1", "1"]
-  expect values(file, "VERTEX", "GLUE", "10") == ["-10.5", "-10.5", "-0.5", "-0.5"]
-  expect values(file, "TEXT", "UPRIGHT", "1")
-    == ["Front", "Left side", "Right side", "Back", "Seam"]
-  expect file.ends_with("0\nENDSEC\n0\nEOF\n")
-}
-
 // An entity's values, by their codes.
 type Entity = Map<Int, Text>
 
@@ -35,10 +11,30 @@ fn read_entities(file: Str) -> List<Entity> {
   for pair in file.lines().chunks(2) {
     code = pair[0].to_int() else panic("that isn't a code")
     if code == 0 { all.push(Map()) }
-    all[all.size - 1][code] = pair[1]
+    edit entity = all[all.size - 1]
+
+    // The map would hide a code that's repeated, which only the header may do.
+    expect not entity.has(code) or entity[0] == "SECTION"
+    entity[code] = pair[1]
   }
 
   all
+}
+
+// The values that one code has, in every entity of one kind on one layer.
+fn values(file: Str, kind: Str, layer: Str, code: Int) -> List<Text> {
+  read_entities(file).filter(it => it[0] == kind and it.get(8) == layer).map(it => it[code])
+}
+
+test "a sleeve's lines are on their layers, in millimeters" {
+  file = write(Dieline(Carton(Design { top: :open, bottom: :open, wants_window: true })))
+  expect values(file, "VERTEX", "CREASE", 10)
+    == ["97.5", "97.5", "162.5", "162.5", "65", "65", "0.5", "0.5"]
+  expect values(file, "VERTEX", "CREASE", 20)[..2] == ["0", "90"]
+  expect values(file, "POLYLINE", "CUT", 70) == ["1", "1"]
+  expect values(file, "VERTEX", "GLUE", 10) == ["-10.5", "-10.5", "-0.5", "-0.5"]
+  expect values(file, "TEXT", "UPRIGHT", 1) == ["Front", "Left side", "Right side", "Back", "Seam"]
+  expect file.ends_with("0\nENDSEC\n0\nEOF\n")
 }
 
 fn read_point(of: Entity, code: Int) -> Point {
@@ -87,7 +83,7 @@ test "a perforated file has its slits before the other cuts, in red, and no crea
   dieline = with_window(design).perforated(longest)
   file = write(dieline)
   expect read_drawing(file) == drawing_of(dieline) and not file.contains("CREASE")
-  expect values(file, "POLYLINE", "CUT", "62").all(color => color == "1")
+  expect values(file, "POLYLINE", "CUT", 62).all(color => color == "1")
 }
 
 test "the header says that the units are millimeters" {
@@ -97,5 +93,5 @@ test "the header says that the units are millimeters" {
 test "a name's capitals are seven tenths of its label's size" {
   label = Label { text: "Front", center: Point { x: 0, y: 0 }, size: 5000, upright: :up }
   file = write(Dieline { ..with_window(Design {}), labels: [label] })
-  expect values(file, "TEXT", "UPRIGHT", "40") == ["3.5"]
+  expect values(file, "TEXT", "UPRIGHT", 40) == ["3.5"]
 }

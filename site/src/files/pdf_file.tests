@@ -9,20 +9,14 @@ import ./printer { Mark, Page }
 
 const soap = Dieline(Carton(Design {}))
 
-fn numbers_in(line: Str) -> List<F64> { line.split(' ').list().filter_map(word => word.to_float()) }
-
-// Where the cuts on a one-page file land, as a printer would work it out: the left, the bottom,
-// the width and the height, in millimeters.
+// Where the outer cut on a one-page file lands: the left, the bottom, the width and the height, in
+// millimeters.
 fn printed_box(file: Str) -> List<Text> {
-  [scale, move, ..] = file.lines().filter(it => it.ends_with(" cm")).map(it => numbers_in(it))
-    else panic("no transforms")
-  cut = numbers_in(file.lines().last_where(it => it.ends_with(" s")) else "")
-  spots = List.filled_by(cut.size / 2, i => (cut[2 * i], cut[2 * i + 1]))
-  xs = spots.map(((x, y)) => (move[0] * x + move[2] * y + move[4]) * scale[0]).sorted()
-  ys = spots.map(((x, y)) => (move[1] * x + move[3] * y + move[5]) * scale[3]).sorted()
-  [xs[0], ys[0], xs[xs.size - 1] - xs[0], ys[ys.size - 1] - ys[0]].map(
-    it => (it / 72.0 * 25.4).to_fixed(1)
-  )
+  [page] = printer.print(file) else panic("the file isn't one page")
+  cut = page.marks.last_where(it => it.ink == :ring) else panic("the page has no cut")
+  var box = Rect.between(cut.points[0], cut.points[0])
+  for point in cut.points { box = box.union(Rect.between(point, point)) }
+  [box.left, box.bottom, box.width(), box.height()].map(it => (F64(it) / 1000.0).to_fixed(1))
 }
 
 test "the pattern prints at full size, in the middle of the page" {
