@@ -27,7 +27,7 @@ const tea = Design {
   window: WindowPlan { shape: :oval, width: 42 * mm, height: 42 * mm, up: -18 * mm },
 }
 
-const earrings = Design {
+pub const earrings = Design {
   name: "Little Pearls",
   width: 55 * mm,
   depth: 18 * mm,
@@ -39,7 +39,7 @@ const earrings = Design {
   window: WindowPlan { shape: :heart, width: 34 * mm, height: 30 * mm, up: -10 * mm },
 }
 
-const sleeve = Design {
+pub const sleeve = Design {
   name: "Shampoo Bar",
   width: 80 * mm,
   depth: 26 * mm,

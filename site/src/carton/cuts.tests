@@ -1,4 +1,5 @@
 import ./design { Design }
+import ./designs { tiny }
 import ./polygons { encloses, every_style, is_simple }
 
 // Twice the area inside a closed line.
@@ -21,7 +22,6 @@ test "one cut frees all of the panels, and no other board" (design: Design) {
 }
 
 test "that holds for every style of the smallest carton, in the thickest board" {
-  tiny = Design { width: 10_000, depth: 10_000, height: 10_000, clearance: 0, thickness: 2000 }
   for design in every_style(tiny) { check_contour(design) }
 }
 

@@ -75,9 +75,9 @@ test "so are those of a tab's liner, and of a sleeve" {
   lines = Dieline(Carton(hanging))
   expect lines.creases.size == 13 and lines.perforated(6000).slits.size == 113
   check_slits(hanging, 6000, 63_100, (9, 5230))
-  check_slits(examples.all[4].1, 6350, 55_000, (7, 6140))
+  check_slits(examples.sleeve, 6350, 55_000, (7, 6140))
 }
 
 test "the earrings' dust flaps stay on, though their creases are shorter than the longest slit" {
-  check_slits(examples.all[3].1, 25_000, 19_950, (2, 8975))
+  check_slits(examples.earrings, 25_000, 19_950, (2, 8975))
 }

@@ -1,5 +1,4 @@
-// With 1 mm of clearance, the product needs a space of 62 × 32 × 92 mm.
-const sample = Design { width: 60 * mm, depth: 30 * mm, height: 90 * mm, thickness: 1 * mm }
+import ./designs { sample }
 
 fn rect(left: Int, bottom: Int, right: Int, top: Int) -> Rect { Rect { left, bottom, right, top } }
 

@@ -1,6 +1,5 @@
+import ./designs { sample }
 import ./polygons { encloses }
-
-const sample = Design { width: 60 * mm, depth: 30 * mm, height: 90 * mm, thickness: 1 * mm }
 
 fn width_of(points: [Point]) -> Microns {
   xs = points.map(point => point.x)

@@ -1,6 +1,7 @@
 import ./carton { Carton }
 import ./design { Design }
 import ./dieline { Dieline }
+import ./designs { tiny }
 import ./polygons { every_style }
 
 // Where each slit starts and stops, on a crease that goes up from 0.
@@ -56,7 +57,6 @@ test "every crease's row is that of a slow model" (design: Design, longest: Slit
 }
 
 test "that holds for every style of the smallest carton, in the thickest board" {
-  tiny = Design { width: 10_000, depth: 10_000, height: 10_000, clearance: 0, thickness: 2000 }
   longest: SlitLimit = each(2000, 25_000)
   for design in every_style(tiny) { check_rows(design, longest) }
 }

@@ -1,8 +1,7 @@
 import ./cuts
+import ./designs { sample }
 import ./polygons { encloses, is_simple }
 
-// The front is 64 mm wide. The right side is 34.5 mm wide, and the seam lands on 12 mm of that.
-const sample = Design { width: 60 * mm, depth: 30 * mm, height: 90 * mm, thickness: 1 * mm }
 const small = WindowPlan { width: 10 * mm, height: 10 * mm, across: 0, up: 0 }
 
 fn refusal_of(plan: WindowPlan, base: Design = sample) -> Refusal? {
@@ -10,6 +9,7 @@ fn refusal_of(plan: WindowPlan, base: Design = sample) -> Refusal? {
 }
 
 test "a window may come up to the margin of a crease, and no nearer" {
+  // The sample's front is 64 mm wide.
   corner: Obstacle = :crease(:wall(:front), :wall(:right))
   expect refusal_of(WindowPlan { ..small, across: 23_000 }) is none
   expect refusal_of(WindowPlan { ..small, across: 23_001 })
@@ -19,6 +19,7 @@ test "a window may come up to the margin of a crease, and no nearer" {
 }
 
 test "a window that fits the left side meets the seam's glue on the right" {
+  // The sample's right side is 34.5 mm wide, and the seam lands on 12 mm of that.
   wide = WindowPlan { ..small, width: 20 * mm }
   expect refusal_of(WindowPlan { ..wide, wall: :left }) is none
   expect refusal_of(WindowPlan { ..wide, wall: :right })

@@ -2,6 +2,7 @@
 // than they were worked out.
 import ../carton/cuts
 import ../carton/design { Wall }
+import ../carton/designs { tiny }
 import ../carton/markings
 import ../carton/polygons { encloses, every_style }
 
@@ -72,7 +73,6 @@ test "closed, no board runs into other board, or into the product's space" (desi
 }
 
 test "that holds for every style of the smallest carton, in the thickest board" {
-  tiny = Design { width: 10_000, depth: 10_000, height: 10_000, clearance: 0, thickness: 2000 }
   for design in every_style(tiny) { check_fit(design) }
 }
 

@@ -237,7 +237,7 @@ test "the longest slit outlasts the design, and is in the chosen unit, though th
   for control in ["Close", "Sleeve", "in", "Get the pattern"] { tab.click(control) }
   expect tab.is_checked("Perforate the creases") and tab.value("Longest slit") == "0.236"
   enter(tab, "Longest slit", "1/4")
-  check_slits(tab, examples.all[4].1, 6350, 28)
+  check_slits(tab, examples.sleeve, 6350, 28)
 }
 
 test "a longest slit that's outside the limits, or can't be read, is refused" {
