@@ -1,7 +1,7 @@
 // What a number's field measures: how it's shown, read and stepped, and why an entry is refused.
 import ./carton/design { TypeSize, largest_type, smallest_type }
 import ./carton/geometry { Microns }
-import ./units { Unit, points }
+import ./units { Unit, type_points }
 
 pub trait Measure {
   symbol(self) -> Text uses nothing
@@ -20,7 +20,13 @@ pub trait Measure {
 }
 
 // Lengths from `least` to `most`, in micrometers.
-pub data Lengths { unit: Unit, least: Microns, most: Microns, step: Microns, takes_points: Bool }
+pub data Lengths {
+  unit: Unit,
+  least: Microns,
+  most: Microns,
+  step: Microns,
+  takes_board_points: Bool,
+}
 
 pub Lengths is Measure {
   fn symbol(self) -> Text { @unit.symbol }
@@ -28,22 +34,22 @@ pub Lengths is Measure {
   fn can_be_negative(self) -> Bool { @least < 0 }
 
   fn read(self, typed: Str) -> Microns? {
-    @unit.read_between(typed, @least, @most, takes_points: @takes_points)
+    @unit.read_between(typed, @least, @most, takes_board_points: @takes_board_points)
   }
 
   fn refusal(self, label: Str, typed: Str, kept: Microns) -> Text {
     still = @unit.show(kept)
-    if typed.is_empty() or @unit.is_length(typed, takes_points: @takes_points) {
+    if typed.is_empty() or @unit.is_length(typed, takes_board_points: @takes_board_points) {
       limits = "{@unit.number(@least)} to {@unit.show(@most)}"
       return outside_limits(label, typed, limits, still)
     }
 
-    examples = if @takes_points { "“{still}” or “18pt”" } else { "“{still}”" }
+    examples = if @takes_board_points { "“{still}” or “18pt”" } else { "“{still}”" }
     "{quoted(typed)} can’t be read as a length, so {label} is still {still}. Try one like {examples}."
   }
 
   fn stepped(self, typed: Str, kept: Microns, sign: Int) -> Microns? {
-    start = @read(typed) else @unit.read(typed, takes_points: @takes_points) else kept
+    start = @read(typed) else @unit.read(typed, takes_board_points: @takes_board_points) else kept
     by = sign * @step
 
     // The limits come first, since what was typed may be too large to add to.
@@ -56,13 +62,13 @@ pub data TypeSizes {}
 
 pub TypeSizes is Measure {
   fn symbol(self) -> Text { "pt" }
-  fn number(self, amount: Int) -> Text { points(amount) }
+  fn number(self, amount: Int) -> Text { type_points(amount) }
   fn can_be_negative(self) -> Bool { false }
   fn read(self, typed: Str) -> Int? { TypeSize.of(try units.read_half_points(typed)) }
 
   fn refusal(self, label: Str, typed: Str, kept: Int) -> Text {
-    limits = "{points(smallest_type)} to {points(largest_type)} points, in halves"
-    outside_limits(label, typed, limits, points(kept))
+    limits = "{type_points(smallest_type)} to {type_points(largest_type)} points, in halves"
+    outside_limits(label, typed, limits, type_points(kept))
   }
 
   fn stepped(self, typed: Str, kept: Int, sign: Int) -> Int? { none }

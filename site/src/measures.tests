@@ -3,7 +3,7 @@ const thicknesses = Lengths {
   least: 200,
   most: 2000,
   step: 50,
-  takes_points: true,
+  takes_board_points: true,
 }
 
 test "a step stays within the limits, whatever was typed" (typed: Text, length: Int, unit: Unit) {

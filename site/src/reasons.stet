@@ -37,7 +37,7 @@ pub fn about_wording(face: Face, outcome: Outcome, design: Design) -> Text? {
   (name, asked) = (face.title.lower_ascii(), design.wording(face).size)
   match outcome {
     :blank(reason) => "The {name} is left blank. {why_blank(reason)}"
-    :printed(_, block) if block.size < asked => "The {name} is printed at {units.points(block.size)} points, since {units.points(asked)} won’t fit."
+    :printed(_, block) if block.size < asked => "The {name} is printed at {units.type_points(block.size)} points, since {units.type_points(asked)} won’t fit."
     :printed(_, _) | :empty => none
   }
 }
@@ -49,7 +49,7 @@ fn why_blank(reason: Reason) -> Text {
     // Its number tells apart one that's invisible, or looks like another.
     :character(character) => "“{character}” (U+{Int(u32(character)).hex(4).upper_ascii()}) "
       + "is outside the Western European characters that can be printed."
-    :too_tight => "Its wording doesn’t fit, even at {units.points(smallest_type)} points."
+    :too_tight => "Its wording doesn’t fit, even at {units.type_points(smallest_type)} points."
   }
 }
 

@@ -12,7 +12,7 @@ pub Unit is Json
 const suffixes = [("mm", 1000), ("cm", 10_000), ("in", 25_400), ("\"", 25_400)]
 
 // Board is sold by the point, which is a thousandth of an inch.
-const microns_in_a_point = 25.4
+const microns_in_a_board_point = 25.4
 
 const signs_for_eighths = ["⅛", "¼", "⅜", "½", "⅝", "¾", "⅞"]
 
@@ -40,23 +40,23 @@ pub fn Unit.show_size(self, lengths: [Microns]) -> Text {
 
 // Reads a length such as "62", "6,5", "2 1/2", "2-1/2" or "2½". A unit after the number overrides
 // this one.
-pub fn Unit.read(self, typed: Str, takes_points: Bool = false) -> Microns? {
-  (try @read_microns(typed, takes_points)).round().to_int()
+pub fn Unit.read(self, typed: Str, takes_board_points: Bool = false) -> Microns? {
+  (try @read_microns(typed, takes_board_points)).round().to_int()
 }
 
 // This is also true of a length that's too large for `read` to return.
-pub fn Unit.is_length(self, typed: Str, takes_points: Bool = false) -> Bool {
-  @read_microns(typed, takes_points) is not none
+pub fn Unit.is_length(self, typed: Str, takes_board_points: Bool = false) -> Bool {
+  @read_microns(typed, takes_board_points) is not none
 }
 
-fn Unit.read_microns(self, typed: Str, takes_points: Bool) -> F64? {
+fn Unit.read_microns(self, typed: Str, takes_board_points: Bool) -> F64? {
   text = typed.trim().lower_ascii().replace(",", ".")
   for (suffix, microns) in suffixes {
     if text.strip_suffix(suffix) is some(number) { return read_scaled(number.trim(), F64(microns)) }
   }
 
-  if takes_points and text.strip_suffix("pt") is some(number) {
-    return read_scaled(number.trim(), microns_in_a_point)
+  if takes_board_points and text.strip_suffix("pt") is some(number) {
+    return read_scaled(number.trim(), microns_in_a_board_point)
   }
 
   read_scaled(text, F64(@microns))
@@ -98,15 +98,15 @@ pub fn Unit.read_between(
   typed: Str,
   least: Microns,
   most: Microns,
-  takes_points: Bool = false,
+  takes_board_points: Bool = false,
 ) -> Microns? {
-  length = try @read(typed, takes_points: takes_points)
+  length = try @read(typed, takes_board_points: takes_board_points)
   if least <= length <= most { return length }
   [least, most].first_where(limit => @read(@number(limit)) == length)
 }
 
 // A size of type, as a number of points.
-pub fn points(half_points: Int) -> Text {
+pub fn type_points(half_points: Int) -> Text {
   "{half_points / 2}{if half_points % 2 == 1 { ".5" } else { "" }}"
 }
 

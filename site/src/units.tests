@@ -19,9 +19,9 @@ test "a fraction's sign only stands alone or after a whole number" {
   expect not Unit.inches.is_length(each("½5", "2.5½", "½½", "1/2½", "--½", "2--1/2", "2-3", "2-"))
 }
 
-test "points are only read where they're asked for" {
+test "board's points are only read where they're asked for" {
   unit = each(Unit.millimeters, Unit.inches)
-  expect unit.read(each("18pt", "18 PT"), takes_points: true) == 457
+  expect unit.read(each("18pt", "18 PT"), takes_board_points: true) == 457
   expect not unit.is_length("18pt")
 }
 
@@ -59,5 +59,5 @@ test "every way of writing a mixed number gives its length" (
 test "a size of type is read in half points, and isn't rounded to one" {
   expect read_half_points(each("8.5", " 8,50 ", "8½", "8 1/2 pt", "8.5PT")) == 17
   expect read_half_points(each("8.2", "8.4999", "", "pt", "8 mm", "1e99")) is none
-  for size in 12..=48 { expect read_half_points(points(size)) == size }
+  for size in 12..=48 { expect read_half_points(type_points(size)) == size }
 }

@@ -2,10 +2,12 @@
 import json { Json }
 import ./geometry { mm }
 
-// A name's limit is in bytes, which leaves room for a heading of any characters.
-pub const longest_name = 120
+// These two are in characters.
 pub const longest_heading = 30
 pub const longest_small_print = 600
+
+// A saved heading's limit is in bytes, which leaves room for the longest one of any characters.
+pub const most_heading_bytes = 120
 
 // These two are in half points.
 pub const smallest_type = 12
@@ -19,7 +21,7 @@ pub const most_clearance = 5 * mm
 pub const smallest_window = 5 * mm
 pub const farthest_offset = 400 * mm
 
-pub type Name = Text where it.size <= longest_name
+pub type Heading = Text where it.size <= most_heading_bytes
 pub type SmallPrint = Text where it.char_count() <= longest_small_print
 pub type TypeSize = Int where smallest_type <= it <= largest_type
 pub type Side = Int where shortest_side <= it <= longest_side
@@ -85,7 +87,7 @@ pub table Face | title: Str {
 }
 
 // What was asked for on one face, which may be printed smaller, or not at all.
-pub data Wording { heading: Name = "", small_print: SmallPrint = "", size: TypeSize = 16 }
+pub data Wording { heading: Heading = "", small_print: SmallPrint = "", size: TypeSize = 16 }
 
 // The front has no heading here, since that's the design's name.
 pub data Wordings {
@@ -99,7 +101,8 @@ pub data Wordings {
 }
 
 pub data Design {
-  name: Name = "Lavender Soap",
+  // This is the front's heading. Saved designs and links know it by this name.
+  name: Heading = "Lavender Soap",
   // These three measure the product, and not the carton.
   width: Side = 62 * mm,
   depth: Side = 30 * mm,

@@ -11,10 +11,10 @@ import ./parts { End, Part, flap_at, has_part, has_tuck, lid_wall, parent_of }
 
 part proofs/fit
 
-pub spec data Block { left: Int, right: Int, bottom: Int, top: Int, front: Int, back: Int }
+pub spec data Cuboid { left: Int, right: Int, bottom: Int, top: Int, front: Int, back: Int }
 
-// Blocks that only touch don't collide.
-pub spec fn collide(a: Block, b: Block) -> Bool {
+// Cuboids that only touch don't collide.
+pub spec fn collide(a: Cuboid, b: Cuboid) -> Bool {
   a.left < b.right
     and b.left < a.right
     and a.bottom < b.top
@@ -24,14 +24,14 @@ pub spec fn collide(a: Block, b: Block) -> Bool {
 }
 
 // Where all of a part's rectangle is, once the carton is closed.
-pub spec fn solid(design: Design, part: Part) -> Block {
+pub spec fn solid(design: Design, part: Part) -> Cuboid {
   opaque
 
   folded(design, part, bounds(design, part))
 }
 
-pub spec fn folded(design: Design, part: Part, rect: Rect) -> Block {
-  flat = Block {
+pub spec fn folded(design: Design, part: Part, rect: Rect) -> Cuboid {
+  flat = Cuboid {
     left: 2 * rect.left,
     right: 2 * rect.right,
     bottom: 2 * rect.bottom,
@@ -52,49 +52,55 @@ pub spec fn folded(design: Design, part: Part, rect: Rect) -> Block {
   }
 }
 
-// Takes a block round with the wall that it's joined to.
-spec fn with_wall(design: Design, wall: Wall, block: Block) -> Block {
+// Takes a cuboid round with the wall that it's joined to.
+spec fn with_wall(design: Design, wall: Wall, cuboid: Cuboid) -> Cuboid {
   match wall {
-    :front => block
-    :left | :right => bent(design, :wall(wall), block)
-    :back => bent(design, :wall(:left), bent(design, :wall(:back), block))
+    :front => cuboid
+    :left | :right => bent(design, :wall(wall), cuboid)
+    :back => bent(design, :wall(:left), bent(design, :wall(:back), cuboid))
   }
 }
 
-// Turns a block through a right angle, about the middle of the board at a part's crease.
-spec fn bent(design: Design, part: Part, block: Block) -> Block {
-  Block { left, right, bottom, top, front, back } = block
+// Turns a cuboid through a right angle, about the middle of the board at a part's crease.
+spec fn bent(design: Design, part: Part, cuboid: Cuboid) -> Cuboid {
+  Cuboid { left, right, bottom, top, front, back } = cuboid
   at = 2 * hinge(design, part)
   match outward(part) {
-    :left => Block {
-      ..block,
+    :left => Cuboid {
+      ..cuboid,
       left: at + front,
       right: at + back,
       front: at - right,
       back: at - left,
     }
-    :right => Block {
-      ..block,
+    :right => Cuboid {
+      ..cuboid,
       left: at - back,
       right: at - front,
       front: left - at,
       back: right - at,
     }
-    :down => Block {
-      ..block,
+    :down => Cuboid {
+      ..cuboid,
       bottom: at + front,
       top: at + back,
       front: at - top,
       back: at - bottom,
     }
-    :up => Block { ..block, bottom: at - back, top: at - front, front: bottom - at, back: top - at }
+    :up => Cuboid {
+      ..cuboid,
+      bottom: at - back,
+      top: at - front,
+      front: bottom - at,
+      back: top - at,
+    }
   }
 }
 
 // Board that's folded double turns about its inner surface.
-spec fn doubled_over(block: Block) -> Block {
-  Block { bottom, top, front, back, .. } = block
-  Block { ..block, bottom: 2 * bottom - top, top: bottom, front: back, back: 2 * back - front }
+spec fn doubled_over(cuboid: Cuboid) -> Cuboid {
+  Cuboid { bottom, top, front, back, .. } = cuboid
+  Cuboid { ..cuboid, bottom: 2 * bottom - top, top: bottom, front: back, back: 2 * back - front }
 }
 
 spec fn outward(part: Part) -> Direction {
@@ -142,12 +148,12 @@ pub proof fn no_board_runs_into_board(design: Design, a: Part, b: Part) {
 }
 
 // The product and its gap. They touch the left wall, and the front or a tuck that's behind it.
-pub spec fn product_space(design: Design) -> Block {
+pub spec fn product_space(design: Design) -> Cuboid {
   gaps = 2 * design.clearance
   left = solid(design, :wall(:left)).right
   is_lined = any end: End { has_tuck(design, end) and lid_wall(design, end) == :back }
   front = if is_lined { 3 * design.thickness } else { design.thickness }
-  Block {
+  Cuboid {
     left,
     right: left + 2 * (design.width + gaps),
     bottom: 0,
@@ -236,7 +242,7 @@ pub proof fn glued_panels_land_on_their_marks(design: Design) {
   }
 }
 
-spec fn is_within_height(inner: Block, outer: Block) -> Bool {
+spec fn is_within_height(inner: Cuboid, outer: Cuboid) -> Bool {
   outer.bottom <= inner.bottom and inner.top <= outer.top
 }
 

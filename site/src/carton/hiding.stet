@@ -2,12 +2,12 @@
 // Nothing here is built into the page.
 import ./carton { Carton }
 import ./design { Design, WindowPlan }
-import ./fit { Block, collide, folded, product_space, solid }
+import ./fit { Cuboid, collide, folded, product_space, solid }
 import ./layout
 import ./parts { End, has_tuck }
 import ./windows { area, has_place, is_allowed }
 
-// How much of a tuck's height is between the window and the product. It's doubled, as in a Block.
+// How much of a tuck's height is between the window and the product. It's doubled, as in a Cuboid.
 spec fn in_the_way(design: Design, end: End) -> Int {
   if not has_tuck(design, end) { return 0 }
   (tuck, sight) = (solid(design, :tuck(end)), line_of_sight(design))
@@ -15,13 +15,13 @@ spec fn in_the_way(design: Design, end: End) -> Int {
 }
 
 // The rectangle round the window, carried straight in as far as the product's space.
-spec fn line_of_sight(design: Design) -> Block {
+spec fn line_of_sight(design: Design) -> Cuboid {
   (pane, space) = (folded(design, :wall(design.window.wall), area(design)), product_space(design))
   match design.window.wall {
-    :front => Block { ..pane, back: space.front }
-    :back => Block { ..pane, front: space.back }
-    :left => Block { ..pane, right: space.left }
-    :right => Block { ..pane, left: space.right }
+    :front => Cuboid { ..pane, back: space.front }
+    :back => Cuboid { ..pane, front: space.back }
+    :left => Cuboid { ..pane, right: space.left }
+    :right => Cuboid { ..pane, left: space.right }
   }
 }
 

@@ -10,7 +10,7 @@ const black = "0 0 0"
 const gray = "0.35 0.35 0.35"
 const dark_glue = "0.97 0.8 0.4"
 const pale_glue = "0.98 0.95 0.85"
-const small_print = 2700
+const footer_type_size = 2700
 
 // The side of the board that a page shows.
 table Side | title: Str {
@@ -98,7 +98,10 @@ fn ruler(unit: Unit) -> List<Text> {
   length = if unit == :inches { 2 * unit.microns } else { 50 * mm }
   bar = Rect { left: margin, bottom: margin + 5 * mm, right: margin + length, top: margin + 8 * mm }
   advice = "At 100% scale, this is {unit.show(length)} long."
-  [pdf.stroke(bar.corners()), pdf.text(advice, Point { x: margin, y: margin + mm }, small_print)]
+  [
+    pdf.stroke(bar.corners()),
+    pdf.text(advice, Point { x: margin, y: margin + mm }, footer_type_size),
+  ]
 }
 
 fn notes(tile: Tile, pages: Tiling, side: Side) -> List<Text> {
@@ -120,6 +123,6 @@ fn notes(tile: Tile, pages: Tiling, side: Side) -> List<Text> {
   }
 
   List.filled_by(all.size, i => {
-    pdf.text(all[i], Point { x: margin + 62 * mm, y: margin + (9 - 4 * i) * mm }, small_print)
+    pdf.text(all[i], Point { x: margin + 62 * mm, y: margin + (9 - 4 * i) * mm }, footer_type_size)
   })
 }

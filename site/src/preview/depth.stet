@@ -1,7 +1,7 @@
-// Puts flat faces in order from far to near, so that painting them in turn hides what it should.
+// Puts flat polygons in order from far to near, so that painting them in turn hides what it should.
 //
 // Sorting by distance won't do, since a small flap often lies just behind a large wall. So this
-// divides space by one face's plane at a time, and cuts in two any face that goes through it.
+// divides space by one polygon's plane at a time, and cuts in two any polygon that goes through it.
 import ../wording/setting { Line }
 import ./folding { Spot }
 
@@ -15,24 +15,24 @@ pub data SeenLine { line: Line, placing: Text }
 pub data Patch { paint: Paint, rings: List<List<Spot>>, wording: List<SeenLine> = [] }
 
 // `outline` encloses all of the patches. `normal` points to the side that the eye is on.
-pub data Face { normal: Spot, outline: List<Spot>, patches: List<Patch> }
+pub data Polygon { normal: Spot, outline: List<Spot>, patches: List<Patch> }
 
 // A spot that's this near a plane is on it.
 const tolerance = 0.001
 
 type Placing = behind | in_front | through
 
-pub fn far_to_near(take faces: List<Face>) -> List<Face> {
-  if faces.size <= 1 { return faces }
-  divider = faces.remove(best_divider(faces))
-  var far = List<Face>(), near = List<Face>()
-  for face in take faces {
-    match placing(face, divider) {
-      :behind => far.push(face)
-      :in_front => near.push(face)
+pub fn far_to_near(take polygons: List<Polygon>) -> List<Polygon> {
+  if polygons.size <= 1 { return polygons }
+  divider = polygons.remove(best_divider(polygons))
+  var far = List<Polygon>(), near = List<Polygon>()
+  for polygon in take polygons {
+    match placing(polygon, divider) {
+      :behind => far.push(polygon)
+      :in_front => near.push(polygon)
       :through => {
-        far.push(face.part_where(spot => seam_overlap - divider.height_of(spot)))
-        near.push(face.part_where(spot => divider.height_of(spot)))
+        far.push(polygon.part_where(spot => seam_overlap - divider.height_of(spot)))
+        near.push(polygon.part_where(spot => divider.height_of(spot)))
       }
     }
   }
@@ -40,13 +40,13 @@ pub fn far_to_near(take faces: List<Face>) -> List<Face> {
   far_to_near(far) + [divider] + far_to_near(near)
 }
 
-// The far half of a face runs on under the near half, or a hairline would show between them.
+// The far half of a polygon runs on under the near half, or a hairline would show between them.
 const seam_overlap = 0.4
 
-fn best_divider(faces: [Face]) -> Size {
-  var best: Size = 0, fewest = faces.size
-  for at, divider in faces {
-    splits = faces.count(face => placing(face, divider) == :through)
+fn best_divider(polygons: [Polygon]) -> Size {
+  var best: Size = 0, fewest = polygons.size
+  for at, divider in polygons {
+    splits = polygons.count(polygon => placing(polygon, divider) == :through)
     if splits == 0 { return at }
     if splits < fewest { (best, fewest) = (at, splits) }
   }
@@ -54,21 +54,21 @@ fn best_divider(faces: [Face]) -> Size {
   best
 }
 
-fn Face.height_of(self, spot: Spot) -> F64 { (spot - @outline[0]).dot(@normal) }
+fn Polygon.height_of(self, spot: Spot) -> F64 { (spot - @outline[0]).dot(@normal) }
 
-fn placing(face: Face, divider: Face) -> Placing {
-  if face.outline.all(spot => divider.height_of(spot) < tolerance) { return :behind }
-  if face.outline.all(spot => divider.height_of(spot) > -tolerance) { :in_front } else { :through }
+fn placing(of: Polygon, divider: Polygon) -> Placing {
+  if of.outline.all(spot => divider.height_of(spot) < tolerance) { return :behind }
+  if of.outline.all(spot => divider.height_of(spot) > -tolerance) { :in_front } else { :through }
 }
 
-// The part of this face where `level` isn't negative.
-fn Face.part_where(self, level: fn(Spot) -> F64) -> Face {
+// The part of this polygon where `level` isn't negative.
+fn Polygon.part_where(self, level: fn(Spot) -> F64) -> Polygon {
   patches = @patches.map(patch => {
     rings = patch.rings.map(ring => clip(ring, level)).filter(ring => not ring.is_empty())
     Patch { ..patch, rings }
   })
 
-  Face { normal: @normal, outline: clip(@outline, level), patches }
+  Polygon { normal: @normal, outline: clip(@outline, level), patches }
 }
 
 fn clip(ring: [Spot], level: fn(Spot) -> F64) -> List<Spot> {

@@ -10,7 +10,7 @@ import ../wording/lettering { Lettering }
 import ../wording/setting { Line }
 import ./assembly
 import ./camera { Camera }
-import ./depth { Face, Paint, Patch, SeenLine }
+import ./depth { Paint, Patch, Polygon, SeenLine }
 import ./folding { Spot, on_sheet }
 
 // The picture runs this far each way from its middle.
@@ -51,11 +51,12 @@ pub fn Scene.new(carton: Carton, lettering: Lettering, progress: F64, camera: Ca
   lens = Lens { camera, center: whole.center(), radius: whole.size().length() / 2.0 }
   arrival = assembly.done(design, :product, progress)
 
-  var faces = panels.map(panel => panel_face(carton, lettering, panel, poses[panel.part], lens))
-  if arrival > 0.0 { faces.append(product_faces(design, arrival, lens)) }
+  var polygons =
+    panels.map(panel => panel_polygon(carton, lettering, panel, poses[panel.part], lens))
+  if arrival > 0.0 { polygons.append(product_polygons(design, arrival, lens)) }
   Scene {
     shadow: shadow(whole, lens),
-    shapes: depth.far_to_near(faces).flat_map(face => shapes_of(face, lens)),
+    shapes: depth.far_to_near(polygons).flat_map(polygon => shapes_of(polygon, lens)),
     product_opacity: min(1.0, 8.0 * arrival),
   }
 }
@@ -68,13 +69,13 @@ fn Lens.sees_ring(self, points: [Point], pose: Pose<F64>) -> List<Spot> {
   posed(points, pose).map(spot => @sees(spot))
 }
 
-fn panel_face(
+fn panel_polygon(
   carton: Carton,
   lettering: Lettering,
   panel: Panel,
   pose: Pose<F64>,
   lens: Lens,
-) -> Face {
+) -> Polygon {
   outline = lens.sees_ring(panel.outline, pose)
   outward = lens.camera.sees(pose.turn.rotate(vec3(0.0, 0.0, 1.0)))
   is_reverse = not lens.faces(outline[0], outward)
@@ -87,7 +88,7 @@ fn panel_face(
     }
   })
 
-  Face { normal: if is_reverse { -outward } else { outward }, outline, patches }
+  Polygon { normal: if is_reverse { -outward } else { outward }, outline, patches }
 }
 
 // What shows on one side of a panel, from the board upward.
@@ -108,20 +109,20 @@ fn artwork(carton: Carton, panel: Panel, is_reverse: Bool) -> List<(Paint, List<
 fn ends(segment: Segment) -> List<Point> { [segment.from, segment.to] }
 
 // The product is lowered in from above.
-fn product_faces(design: Design, arrival: F64, lens: Lens) -> List<Face> {
+fn product_polygons(design: Design, arrival: F64, lens: Lens) -> List<Polygon> {
   box = folding.product_space(design)
   half = box.size() / 2.0
   middle = lens.sees(box.center() + vec3(0.0, 2.2 * half.y * (1.0 - arrival), 0.0))
   axes = [vec3(half.x, 0.0, 0.0), vec3(0.0, half.y, 0.0), vec3(0.0, 0.0, half.z)].map(
     it => lens.camera.sees(it)
   )
-  var faces = List<Face>()
+  var polygons = List<Polygon>()
   for i, axis in axes {
     (a, b) = (axes[(i + 1) % 3], axes[(i + 2) % 3])
     for out in [axis, -axis] {
       if not lens.faces(middle + out, out) { continue }
       outline = [a + b, a - b, -a - b, b - a].map(corner => middle + out + corner)
-      faces.push(Face {
+      polygons.push(Polygon {
         normal: out.normalize_or_zero(),
         outline,
         patches: [Patch { paint: :product, rings: [outline] }],
@@ -129,13 +130,13 @@ fn product_faces(design: Design, arrival: F64, lens: Lens) -> List<Face> {
     }
   }
 
-  faces
+  polygons
 }
 
-fn shapes_of(face: Face, lens: Lens) -> List<Shape> {
+fn shapes_of(polygon: Polygon, lens: Lens) -> List<Shape> {
   lamp = vec3(-0.45, 0.7, 0.55).normalize_or_zero()
-  light = (1.0 + face.normal.dot(lamp)) / 2.0
-  face.patches.map(patch => Shape {
+  light = (1.0 + polygon.normal.dot(lamp)) / 2.0
+  polygon.patches.map(patch => Shape {
     paint: patch.paint,
     path: lens.path(patch.rings),
     light,

@@ -12,13 +12,13 @@ pub view LengthField(
   least: Microns,
   most: Microns,
   step: Microns = mm,
-  takes_points: Bool = false,
+  takes_board_points: Bool = false,
   forgets_on_typing: Bool = false,
   on.set: Microns,
 ) {
   <NumberField
     label={label}
-    measure={Lengths { unit: editor.unit, least, most, step, takes_points }}
+    measure={Lengths { unit: editor.unit, least, most, step, takes_board_points }}
     amount={length}
     forgets_on_typing={forgets_on_typing}
     on.set={on.set(value)}

@@ -93,7 +93,7 @@ view Boards() {
         least={thinnest_board}
         most={thickest_board}
         step={50}
-        takes_points
+        takes_board_points
         on.set={editor.change(it => it.thickness = value)}
       />
       <LengthField

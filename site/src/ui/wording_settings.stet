@@ -1,6 +1,6 @@
 import widgets/tabs
 import ../carton/design {
-  Face, SmallPrint, Wording, longest_heading, longest_name, longest_small_print,
+  Face, SmallPrint, Wording, longest_heading, most_heading_bytes, longest_small_print,
 }
 import ../editor
 import ../reasons
@@ -74,7 +74,7 @@ pub view HeadingField(face: Face, ...input) {
     value={editor.design.wording(face).heading}
     on.change={reword(
       face,
-      it => it.heading = without_tabs(value).trim().first_bytes(longest_name),
+      it => it.heading = without_tabs(value).trim().first_bytes(most_heading_bytes),
     )}
     ...
   />

@@ -7,71 +7,71 @@ proof fn each_part_is_in_its_place(design: Design, part: Part) {
   claim is_in_place(design, part, solid(design, part))
 }
 
-proof fn places_are_apart(design: Design, a: Part, at_a: Block, b: Part, at_b: Block) {
+proof fn places_are_apart(design: Design, a: Part, at_a: Cuboid, b: Part, at_b: Cuboid) {
   require has_part(design, a) and has_part(design, b)
   require is_in_place(design, a, at_a) and is_in_place(design, b, at_b)
   require a != b and parent_of(design, a) != b and parent_of(design, b) != a
   claim not collide(at_a, at_b)
 }
 
-spec fn is_in_place(design: Design, part: Part, block: Block) -> Bool {
+spec fn is_in_place(design: Design, part: Part, cuboid: Cuboid) -> Bool {
   opaque
 
   (room, board) = (inside_walls(design), 2 * design.thickness)
-  is_past_seam = room.left <= block.left and block.right <= room.right - board
-  (is_high, is_low) = (2 * block.bottom >= room.top, 2 * block.top <= room.top)
+  is_past_seam = room.left <= cuboid.left and cuboid.right <= room.right - board
+  (is_high, is_low) = (2 * cuboid.bottom >= room.top, 2 * cuboid.top <= room.top)
   match part {
-    :wall(wall) => wall_is_in_place(design, wall, block)
-    :flap(end, wall) => flap_is_in_place(design, end, wall, block)
+    :wall(wall) => wall_is_in_place(design, wall, cuboid)
+    :flap(end, wall) => flap_is_in_place(design, end, wall, cuboid)
       and (flap_at(design, end, wall) != :lock_slot or is_past_seam)
-    :seam => (block.left, block.right) == (room.right - board, room.right)
-      and block.front >= room.front
-      and is_within_height(block, room)
-    :tab_liner => is_past_seam and is_high and block.front == room.back - board
+    :seam => (cuboid.left, cuboid.right) == (room.right - board, room.right)
+      and cuboid.front >= room.front
+      and is_within_height(cuboid, room)
+    :tab_liner => is_past_seam and is_high and cuboid.front == room.back - board
     :tuck(end) => {
       front = if lid_wall(design, end) == :back { room.front } else { mouth(design, end).back }
       is_past_seam
-        and (block.front, block.back) == (front, front + board)
+        and (cuboid.front, cuboid.back) == (front, front + board)
         and if end == :top { is_high } else { is_low }
     }
   }
 }
 
-spec fn wall_is_in_place(design: Design, wall: Wall, block: Block) -> Bool {
+spec fn wall_is_in_place(design: Design, wall: Wall, cuboid: Cuboid) -> Bool {
   (room, face) = (inside_walls(design), layout.face(design, wall))
-  if block.bottom < 2 * face.bottom { return false }
-  if block.top > 2 * face.top and not parts.has_tab_at(design, :top, wall) { return false }
+  if cuboid.bottom < 2 * face.bottom { return false }
+  if cuboid.top > 2 * face.top and not parts.has_tab_at(design, :top, wall) { return false }
   match wall {
-    :front => block.back <= room.front
-    :left => block.right <= room.left
-    :right => block.left >= room.right and block.back <= room.back
-    :back => block.front >= room.back
+    :front => cuboid.back <= room.front
+    :left => cuboid.right <= room.left
+    :right => cuboid.left >= room.right and cuboid.back <= room.back
+    :back => cuboid.front >= room.back
   }
 }
 
-spec fn flap_is_in_place(design: Design, end: End, wall: Wall, block: Block) -> Bool {
+spec fn flap_is_in_place(design: Design, end: End, wall: Wall, cuboid: Cuboid) -> Bool {
   (room, face) = (mouth(design, end), layout.face(design, wall))
   level = 2 * if end == :top { face.top } else { face.bottom }
-  if block.bottom < level - design.thickness or block.top > level + design.thickness {
+  if cuboid.bottom < level - design.thickness or cuboid.top > level + design.thickness {
     return false
   }
 
-  (clears_front, clears_back) = (block.front >= room.front, block.back <= room.back)
+  (clears_front, clears_back) = (cuboid.front >= room.front, cuboid.back <= room.back)
   match wall {
-    :left => clears_front and clears_back and 2 * block.right <= room.left + room.right
-    :right => clears_front and clears_back and 2 * block.left >= room.left + room.right
-    :back => block.front >= inside_walls(design).front
+    :left => clears_front and clears_back and 2 * cuboid.right <= room.left + room.right
+    :right => clears_front and clears_back and 2 * cuboid.left >= room.left + room.right
+    :back => cuboid.front >= inside_walls(design).front
     :front => match flap_at(design, end, wall) {
       some(:outer_seal) => true
-      some(:lid) => block.back <= room.back + design.thickness
+      some(:lid) => cuboid.back <= room.back + design.thickness
       else => clears_back
     }
   }
 }
 
-spec fn inside_walls(design: Design) -> Block {
+spec fn inside_walls(design: Design) -> Cuboid {
   face = layout.face(design, :front)
-  Block {
+  Cuboid {
     left: 2 * face.left + design.thickness,
     right: 2 * face.right - design.thickness,
     bottom: 0,
@@ -82,7 +82,7 @@ spec fn inside_walls(design: Design) -> Block {
 }
 
 // What's left of that at one end, once a tuck and a tab's liner have taken theirs.
-spec fn mouth(design: Design, end: End) -> Block {
+spec fn mouth(design: Design, end: End) -> Cuboid {
   var room = inside_walls(design)
   if parts.tucks_behind(design, end, :front) { room.front += 2 * design.thickness }
   if parts.tucks_behind(design, end, :back) { room.back -= 2 * design.thickness }
