@@ -4,9 +4,11 @@ import ./curves { fills }
 import ./design { Design, WindowPlan }
 import ./geometry { Microns, Point, Rect }
 import ./layout
+import ./make_it_fit { fitted, nearest }
 import ./outlines
 import ./parts { End, Part }
 import ./pattern { Panel, Pattern }
+import ./window_shapes
 import ./windows { Refusal, area, is_clear, is_in, margin, misses_joints }
 
 pub type WindowState = unwanted | cut(outline: List<Point>) | refused(Refusal)
@@ -26,7 +28,7 @@ pub type Carton {
   }
   // It has the shape and the size that were asked for.
   claim if @window is :cut(outline) {
-    outline == windows.outline(@design.window.shape, area(@design))
+    outline == window_shapes.outline(@design.window.shape, area(@design))
       and fills(outline, area(@design))
   }
   // A refusal only says that a window comes near something if it crosses nothing at all.
@@ -58,7 +60,7 @@ pub fn Carton.new(design: Design) -> Carton {
 fn window_for(design: Design, pattern: Pattern) -> WindowState {
   if not design.wants_window { return :unwanted }
   if windows.refusal(design, pattern) is some(why) { return :refused(why) }
-  :cut(windows.outline(design.window.shape, area(design)))
+  :cut(window_shapes.outline(design.window.shape, area(design)))
 }
 
 pub fn Carton.has_window_in(self, part: Part) -> Bool {
@@ -79,9 +81,9 @@ pub fn Carton.fitted_window(self) -> WindowPlan? {
   claim never panics
 
   // So all that's proved of `fitted` holds for the button.
-  claim result == windows.fitted(@design) or (result is none and @window is :cut(_))
+  claim result == fitted(@design) or (result is none and @window is :cut(_))
 
-  if @window is :cut(_) { windows.nearest(@design, :avoided) } else { windows.fitted(@design) }
+  if @window is :cut(_) { nearest(@design, :avoided) } else { fitted(@design) }
 }
 
 pub spec fn Carton.has_hole(self, ring: List<Point>) -> Bool {
@@ -146,10 +148,10 @@ pub proof fn fitting_keeps_its_word(before: Design, after: Carton) {
   require before.wants_window and plan.wall == before.window.wall
   require after.design == Design { ..before, window: plan }
 
-  claim if windows.fitted(before) == plan { after.window is :cut(_) }
-  claim if windows.fitted(before) is none { after.window is :refused(_) }
+  claim if fitted(before) == plan { after.window is :cut(_) }
+  claim if fitted(before) is none { after.window is :refused(_) }
 
-  windows.free_is_clear(area(after.design).grown(margin), after.design, after.pattern)
+  make_it_fit.free_is_clear(area(after.design).grown(margin), after.design, after.pattern)
 }
 
 pub proof fn wording_changes_no_panel_or_window(a: Carton, b: Carton) {

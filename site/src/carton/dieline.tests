@@ -1,5 +1,6 @@
 import ./design { Design }
 import ../examples
+import ./make_it_fit { fitted }
 import ./polygons { encloses }
 
 test "a reverse tuck carton has a label on each of its 13 panels, and 12 creases" {
@@ -22,7 +23,7 @@ test "a window adds a cut, unless it's refused, and a hang tab adds two" {
 }
 
 test "each arrow is on its own panel, and not in a hole" (any_design: Design) {
-  plan = windows.fitted(any_design) else any_design.window
+  plan = fitted(any_design) else any_design.window
   carton = Carton(Design { ..any_design, window: plan })
   for panel in carton.pattern.panels {
     for point in label_for(carton, panel).arrow() {

@@ -4,8 +4,9 @@ import ./carton { Carton }
 import ./design { Design, WindowPlan }
 import ./fit { Cuboid, collide, folded, product_space, solid }
 import ./layout
+import ./make_it_fit { has_place, is_allowed }
 import ./parts { End, has_tuck }
-import ./windows { area, has_place, is_allowed }
+import ./windows { area }
 
 // How much of a tuck's height is between the window and the product. It's doubled, as in a Cuboid.
 spec fn in_the_way(design: Design, end: End) -> Int {

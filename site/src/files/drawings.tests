@@ -4,7 +4,7 @@ import ../carton/carton { Carton }
 import ../carton/design { Design }
 import ../carton/dieline { Dieline }
 import ../carton/geometry { Direction, Point }
-import ../carton/windows
+import ../carton/make_it_fit { fitted }
 
 pub data Words { text: Text, baseline: Point, upright: Direction }
 
@@ -36,7 +36,7 @@ pub fn drawing_of(dieline: Dieline) -> Drawing {
 
 // A generated design's window is nearly always refused, so this gives it one that's cut.
 pub fn with_window(design: Design) -> Dieline {
-  window = windows.fitted(design) else design.window
+  window = fitted(design) else design.window
   Dieline(Carton(Design { ..design, wants_window: true, window }))
 }
 

@@ -1,6 +1,7 @@
 import page
 import ../carton/dragging { Grip }
 import ../carton/geometry { Rect }
+import ../carton/window_shapes
 import ../carton/windows
 import ../editor
 import ../svg
@@ -17,7 +18,7 @@ pub view WindowGrips(frame: Rect) {
   <g class="grips" class.refused={editor.carton.window is :refused(_)}>
     <path class="extent" d={svg.ring(@area.corners())}/>
     <Handle grip={:body} frame={frame}>
-      <path id="window" d={svg.ring(windows.outline(editor.design.window.shape, @area))}/>
+      <path id="window" d={svg.ring(window_shapes.outline(editor.design.window.shape, @area))}/>
     </Handle>
     <Handle grip={:corner} frame={frame}>
       <circle

@@ -1,6 +1,6 @@
 import ../carton/design { Shape, Wall, farthest_offset, longest_side, smallest_window }
 import ../carton/geometry { Rect, mm }
-import ../carton/windows
+import ../carton/window_shapes
 import ../editor
 import ../reasons
 import ../svg
@@ -27,7 +27,7 @@ pub view WindowSettings() {
       >
         view tile(shape) {
           <svg class="shape" viewBox={svg.view_box(icon_area.grown(mm))} aria-hidden="true">
-            <path d={svg.ring(windows.outline(shape, icon_area))}/>
+            <path d={svg.ring(window_shapes.outline(shape, icon_area))}/>
           </svg>
           {shape.title}
         }

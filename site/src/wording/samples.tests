@@ -1,6 +1,6 @@
 // Wording that several files' tests share.
 import ../carton/design { Design, Face, Wording }
-import ../carton/windows
+import ../carton/make_it_fit { fitted }
 import ../examples
 
 pub const weight = "Net wt 4 oz (113 g)"
@@ -20,7 +20,7 @@ pub fn soap_with(face: Face, wording: Wording) -> Design {
 // Generated text can seldom be printed, and a generated window is seldom cut. So this gives a
 // design both, and keeps its sizes of type.
 pub fn worded(any_design: Design) -> Design {
-  var design = Design { ..any_design, window: windows.fitted(any_design) else any_design.window }
+  var design = Design { ..any_design, window: fitted(any_design) else any_design.window }
   for i, face in Face.all {
     small_print = [weight, french, list, ""][(i + design.width) % 4]
     design.set_wording(face, Wording { ..design.wording(face), heading: face.title, small_print })
