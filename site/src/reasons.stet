@@ -1,6 +1,6 @@
 // Why a window was refused, what hides it, and why wording isn't as it was asked for, in words.
 import ./carton/carton { Carton }
-import ./carton/design { Design, Face, smallest_type }
+import ./carton/design { Design, Face, longest_small_print, smallest_type }
 import ./carton/names
 import ./carton/parts { End, Part }
 import ./carton/windows { Refusal, margin }
@@ -51,6 +51,17 @@ fn why_blank(reason: Reason) -> Text {
       + "is outside the Western European characters that can be printed."
     :too_tight => "Its wording doesn’t fit, even at {units.type_points(smallest_type)} points."
   }
+}
+
+// The notice for a face whose small print is too long.
+pub fn about_refused_small_print(face: Face) -> Text {
+  "The {face.title.lower_ascii()}’s new small print is too long and isn’t being used."
+}
+
+// What that small print's own field says.
+pub fn why_too_long(typed: Str) -> Text {
+  "Small print can have up to {longest_small_print} characters. "
+    + "This has {typed.char_count().with_commas()}, so it won’t be used until it’s shorter."
 }
 
 fn the(design: Design, part: Part) -> Text {

@@ -3,7 +3,7 @@ import icons { Icon }
 import ../carton/design { Face }
 import ../editor
 import ../reasons
-import ./wording_settings { has_refused_small_print }
+import ../refused_small_print
 
 pub view Notices() {
   if editor.carton.window is :refused(why) {
@@ -14,8 +14,8 @@ pub view Notices() {
     <WindowNotice>{warning}</WindowNotice>
   }
 
-  for face in Face.all.filter(it => has_refused_small_print(it)) {
-    <Alert message="The {face.title.lower_ascii()}’s new small print is too long and isn’t being used."/>
+  for face in Face.all.filter(it => refused_small_print.has(it)) {
+    <Alert message={reasons.about_refused_small_print(face)}/>
   }
 
   // A blank face matters more than a smaller size, so it comes first.

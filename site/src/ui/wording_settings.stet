@@ -1,25 +1,9 @@
 import widgets/tabs
-import ../carton/design {
-  Face, SmallPrint, Wording, longest_heading, most_heading_bytes, longest_small_print,
-}
+import ../carton/design { Face, SmallPrint, Wording, longest_heading, most_heading_bytes }
 import ../editor
 import ../reasons
+import ../refused_small_print
 import ./fields { SizeField }
-
-// Small print that's too long, and the saved small print that it was meant to replace.
-data Refused { typed: Text, kept: Text }
-
-// These stay in their faces' fields, to be shortened. They're no part of the design.
-var refused_entries = Map<Face, Refused>()
-
-task forget_refused {
-  restart on editor.design.wordings
-
-  design = editor.design
-  @refused_entries.retain((face, entry) => entry.kept == design.wording(face).small_print)
-}
-
-pub fn has_refused_small_print(face: Face) -> Bool { @refused_entries.has(face) }
 
 fn reword(face: Face, make_change: fn(edit Wording)) {
   editor.change(design => {
@@ -83,14 +67,14 @@ pub view HeadingField(face: Face, ...input) {
 // This has no maxlength, which would cut the end off a pasted list without a word.
 view SmallPrintField(face: Face) {
   live kept = editor.design.wording(face).small_print
-  live too_long: Text? = @refused_entries.get(face)?.typed
+  live too_long = refused_small_print.of(face)
 
   fn enter(typed: Str) {
-    _ = @refused_entries.swap_remove(face)
+    refused_small_print.forget(face)
     if SmallPrint.of(without_tabs(typed)) is some(entered) {
       reword(face, it => it.small_print = copy entered)
     } else {
-      @refused_entries[face] = Refused { typed, kept: @kept }
+      refused_small_print.hold(face, typed)
     }
   }
 
@@ -104,9 +88,6 @@ view SmallPrintField(face: Face) {
     ></textarea>
   </label>
   if @too_long is some(typed) {
-    <p class="mistake" role="alert">
-      "Small print can have up to {longest_small_print} characters. "
-      "This has {typed.char_count().with_commas()}, so it won’t be used until it’s shorter."
-    </p>
+    <p class="mistake" role="alert">{reasons.why_too_long(typed)}</p>
   }
 }
