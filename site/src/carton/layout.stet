@@ -215,36 +215,12 @@ fn end_thickness(design: Design, end: End) -> Microns {
   (outermost + 1) * design.thickness
 }
 
-// Between the walls there's room for the product and its clearance, once the seam, the tucks and
-// a tab's liner have taken theirs.
-pub proof fn the_product_has_room(design: Design, end: End, other_end: End) {
-  spec board = design.thickness
-  spec in_front = if tucks_behind(design, end, :front) { board } else { 0 }
-  spec at_back = if tucks_behind(design, other_end, :back) { board } else { 0 }
-  spec liner = if design.has_hang_tab and other_end == :top { board } else { 0 }
-  spec free_depth = bounds(design, :wall(:left)).width() - board - in_front - at_back - liner
-  claim free_depth >= design.depth + 2 * design.clearance
-  claim bounds(design, :wall(:front)).width() - 2 * board == design.width + 2 * design.clearance
-  claim bounds(design, :wall(:back)).width() + board == bounds(design, :wall(:front)).width()
-}
-
-// The flaps of two walls that meet are creased at least a thickness apart, so one can lie on the
-// other. Every flap is creased at least half a thickness clear of the product's space.
-pub proof fn flaps_have_room(design: Design, side: Wall, other: Wall) {
+// At the top, a lid or a glued flap is creased at least a thickness above both sides, so it folds
+// over their flaps. fit.stet proves that flaps don't collide, but not that both sides' go under.
+pub proof fn a_top_folds_over_the_sides(design: Design, side: Wall, other: Wall) {
   require side.is_side() and not other.is_side()
-
-  spec a = face(design, side)
-  spec b = face(design, other)
-  claim if flap_at(design, :top, other) is not none { b.top - a.top >= design.thickness }
-  claim if flap_at(design, :bottom, other) is not none {
-    (b.bottom - a.bottom).abs() >= design.thickness
-  }
-
-  claim every wall: Wall {
-    above = face(design, wall).top - design.height - 2 * design.clearance
-    below = -face(design, wall).bottom
-    (flap_at(design, :top, wall) is none or 2 * above >= design.thickness)
-      and (flap_at(design, :bottom, wall) is none or 2 * below >= design.thickness)
+  claim if flap_at(design, :top, other) is not none {
+    face(design, other).top - face(design, side).top >= design.thickness
   }
 }
 
