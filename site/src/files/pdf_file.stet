@@ -70,8 +70,10 @@ fn lines(dieline: Dieline) -> List<Text> {
   commands + dieline.labels.map(label => pdf.stroke(label.arrow()))
 }
 
-// Helvetica's letters are about half as wide as its size, and an "m" is twice that. That's near
-// enough to center a word.
+// Helvetica's letters are about half as wide as its size, and an "m" is twice that. This guess is
+// older than the true widths in helvetica.stet. Those would shift the names a little in every PDF,
+// and a design's PDFs are meant to stay the same, byte for byte. A name only has to look centered,
+// since no cut or wording is placed by it.
 fn label_text(label: Label, side: Side) -> Text {
   letters = label.text.size + label.text.bytes.count(letter => letter == 'm')
   start = Point { x: -label.size * letters * 23 / 100, y: 0 }

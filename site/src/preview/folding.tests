@@ -154,7 +154,7 @@ test "a tab's liner lands just where the back is marked" (any_design: Design) {
   expect (marked.high - liner.high).xy().length() < rounding
 }
 
-test "nothing swings through the front on the way, which the lettering relies on" {
+test "nothing swings through the front on the way" {
   progress = F64(each(0..=40)) / 40.0
   for design in every_style(Design {}) {
     pattern = Pattern(design)

@@ -1,5 +1,5 @@
 // Proves that no knife or fold comes near the wording. Nothing here is built into the page, and it
-// takes the 4 mm from the ticket, and not from the rooms.
+// takes the 4 mm from README.md's rules for wording, and not from the rooms.
 import ../carton/carton { Carton }
 import ../carton/design { Design, Face }
 import ../carton/geometry { Point, Rect }

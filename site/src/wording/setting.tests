@@ -38,7 +38,8 @@ test "the room that allows the largest size is taken, and the first of two that 
   expect largest(name_and_weight, [room(-4000, 90_000), low, enough, ample], :up)?.room == enough
 }
 
-// A slow model, from the ticket's words. It adds one word at a time, and is none if one won't fit.
+// A slow model, from README.md's rules for wording. It adds one word at a time, and is none if one
+// won't fit.
 fn model_lines(text: Str, font: Font, width: Microns) -> List<Text>? {
   var lines = List<Text>()
   for paragraph in text.trim_end().lines() {
