@@ -1,13 +1,11 @@
 // Pieces of SVG, for the screen and for the file. They're in millimeters, with y pointing down.
 import ./carton/dieline { Label }
-import ./carton/geometry { Direction, Microns, Point, Rect, Segment }
+import ./carton/geometry { Direction, Point, Rect, Segment, to_mm }
 import ./wording/helvetica { Font }
 import ./wording/setting { Line }
 
-pub fn number(length: Microns) -> F64 { F64(length) / 1000.0 }
-
 pub fn line(points: [Point]) -> Text {
-  "M" + points.map(point => "{number(point.x)} {number(-point.y)}").join("L")
+  "M" + points.map(point => "{to_mm(point.x)} {to_mm(-point.y)}").join("L")
 }
 
 pub fn ring(points: [Point]) -> Text { line(points) + "Z" }
@@ -15,7 +13,7 @@ pub fn rings(all: [List<Point>]) -> Text { all.map(points => ring(points)).join(
 pub fn segment(of: Segment) -> Text { line([of.from, of.to]) }
 
 pub fn view_box(rect: Rect) -> Text {
-  "{number(rect.left)} {number(-rect.top)} {number(rect.width())} {number(rect.height())}"
+  "{to_mm(rect.left)} {to_mm(-rect.top)} {to_mm(rect.width())} {to_mm(rect.height())}"
 }
 
 // Puts text that's centered on the origin where a label's words go.
@@ -25,7 +23,7 @@ pub fn placing(label: Label) -> Text { moved(label.baseline(), label.upright) }
 pub fn line_placing(of: Line) -> Text { moved(of.start(), of.upright) }
 
 fn moved(to: Point, upright: Direction) -> Text {
-  "translate({number(to.x)} {number(-to.y)}) rotate({upright.degrees})"
+  "translate({to_mm(to.x)} {to_mm(-to.y)}) rotate({upright.degrees})"
 }
 
 pub fn weight(font: Font) -> Int {

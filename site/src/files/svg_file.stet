@@ -1,13 +1,13 @@
 // The pattern as a full-size SVG, with a group for each kind of mark.
 import markup
 import ../carton/dieline { Dieline, Label }
-import ../carton/geometry { mm }
+import ../carton/geometry { mm, to_mm }
 import ../svg
 import ../wording/setting { Line }
 
 pub fn write(dieline: Dieline, wording: [Line] = []) -> Text {
   frame = dieline.sheet.grown(5 * mm)
-  (width, height) = ("{svg.number(frame.width())}mm", "{svg.number(frame.height())}mm")
+  (width, height) = ("{to_mm(frame.width())}mm", "{to_mm(frame.height())}mm")
   creases = dieline.creases.map(crease => path(svg.segment(crease)))
   slits = dieline.slits.map(slit => path(svg.segment(slit)))
   cuts = dieline.cuts.map(cut => path(svg.ring(cut)))
@@ -36,12 +36,12 @@ fn label(of: Label) -> Html {
     <path d="{svg.line(of.arrow())}" fill="none" stroke="#595959" stroke-width="0.2"/>
     """
   """
-    {arrow}<text transform="{svg.placing(of)}" font-size="{svg.number(of.size)}">{of.text}</text>
+    {arrow}<text transform="{svg.placing(of)}" font-size="{to_mm(of.size)}">{of.text}</text>
     """
 }
 
 fn printed(line: Line) -> Html {
-  (size, width) = (line.font.size_in_mm().to_fixed(4), svg.number(line.area.width()))
+  (size, width) = (line.font.size_in_mm().to_fixed(4), to_mm(line.area.width()))
   """
     <text transform="{svg.line_placing(line)}" font-size="{size}" font-weight="{svg.weight(line.font)}" textLength="{width}" lengthAdjust="spacingAndGlyphs" xml:space="preserve">{line.text}</text>
     """

@@ -1,6 +1,7 @@
 import page
 import extra/zoomable { Zoomable }
 import ../carton/dieline { Dieline }
+import ../carton/geometry { to_mm }
 import ../editor
 import ../svg
 import ../wording/labels
@@ -27,7 +28,7 @@ pub view FlatPattern() {
             role="group"
             aria-label="Cutting pattern"
           >
-            <Hatching spacing={svg.number(@frame.width()) / 120.0}/>
+            <Hatching spacing={to_mm(@frame.width()) / 120.0}/>
             <Lines dieline={@dieline}/>
             for i, line in editor.lettering.lines() key i {
               <PrintedLine line={line} placing={svg.line_placing(line)}/>
@@ -79,7 +80,7 @@ view Lines(dieline: Dieline) {
   for i, cut in dieline.cuts key i { <path class="cut" d={svg.ring(cut)}/> }
   for i, label in dieline.labels key i {
     <path class="arrow" d={svg.line(label.arrow())}/>
-    <text class="name" transform={svg.placing(label)} font-size={svg.number(label.size)}>
+    <text class="name" transform={svg.placing(label)} font-size={to_mm(label.size)}>
       {label.text}
     </text>
   }

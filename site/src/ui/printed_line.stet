@@ -1,3 +1,4 @@
+import ../carton/geometry { to_mm }
 import ../svg
 import ../wording/setting { Line }
 
@@ -12,7 +13,7 @@ pub view PrintedLine(line: Line, placing: Str) {
     transform="{placing} scale({1.0 / units_per_mm})"
     font-size={units_per_mm * line.font.size_in_mm()}
     font-weight={svg.weight(line.font)}
-    textLength={units_per_mm * svg.number(line.area.width())}
+    textLength={units_per_mm * to_mm(line.area.width())}
     lengthAdjust="spacingAndGlyphs"
   >
     {line.text}

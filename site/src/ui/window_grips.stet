@@ -1,6 +1,6 @@
 import page
 import ../carton/dragging { Grip }
-import ../carton/geometry { Rect }
+import ../carton/geometry { Rect, to_mm }
 import ../carton/window_shapes
 import ../carton/windows
 import ../editor
@@ -23,9 +23,9 @@ pub view WindowGrips(frame: Rect) {
     <Handle grip={:corner} frame={frame}>
       <circle
         id="corner"
-        cx={svg.number(@area.right)}
-        cy={svg.number(-@area.bottom)}
-        r={svg.number(max(frame.width(), frame.height())) / 110.0}
+        cx={to_mm(@area.right)}
+        cy={to_mm(-@area.bottom)}
+        r={to_mm(max(frame.width(), frame.height())) / 110.0}
       />
     </Handle>
   </g>
