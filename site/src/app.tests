@@ -1,4 +1,5 @@
 import test_tabs { css, open_tab }
+import ./ui/steps { enter, enter_small_print, figures, notices, open_still }
 
 with test_tabs
 
@@ -29,4 +30,37 @@ test "the glue is on the seam's printed side, and lands on the reverse of the ri
   tab = open_tab("/")
   expect tab.attribute(css(".glue:not(.reverse)"), "d") == "M-10.5 -86L-10.5 -4L-0.5 -4L-0.5 -86Z"
   expect tab.attribute(css(".glue.reverse"), "d") == "M184.75 -90L184.75 0L196.75 0L196.75 -90Z"
+}
+
+test "the worked example in README.md runs as it's shown" {
+  tab = open_still()
+  for (field, text) in [
+    ("Product name", "Oat Soap"), ("Width", "70"), ("Depth", "25"), ("Height", "80"),
+  ] {
+    enter(tab, field, text)
+  }
+
+  enter_small_print(tab, "Net wt 110 g")
+  expect ["Kraft", "Tuck lid", "Reverse tuck"].all(choice => tab.is_checked(choice))
+  expect tab.value("Thickness") == "0.5" and tab.value("Gap on each side") == "1"
+  expect figures(tab) == ["72 × 27 × 82 mm", "73.5 × 29 × 84 mm", "212.25 × 164.5 mm"]
+
+  enter(tab, "Window width", "70")
+  expect notices(tab) == [
+    "The window won’t be cut. It would come within 4 mm of the crease between the front and the "
+      + "left side, so the fold would buckle.",
+  ]
+  tab.click("Make it fit")
+  expect tab.value("Window width") == "65" and notices(tab).is_empty()
+
+  for control in ["Fold it", "Get the pattern"] { tab.click(control) }
+  expect tab.is_checked("A4")
+  expect tab.texts(css("#page-count")) == ["It fits on one page of 210 × 297 mm."]
+  for button in ["Download PDF", "Print on the card"] { tab.click(button) }
+  [pdf, card] = tab.downloads() else panic("two files were asked for")
+  expect pdf.name == "carton-70x25x80mm.pdf" and pdf.text().contains("this is 50 mm long")
+  expect card.name == "carton-70x25x80mm-card.pdf"
+  for words in ["(Oat Soap)", "(Net wt 110 g)"] {
+    expect card.text().contains(words) and not pdf.text().contains(words)
+  }
 }
